@@ -1,0 +1,23 @@
+// Who may see what: a researcher sees their own digests, and nobody else does. Other modules look
+// inside a row only through these functions.
+import server/http
+import server/private_rows { Private, Reader }
+import ./state { Digest }
+
+// Who is asking. The field is private, so that a handler can't read a row itself.
+pub check Viewer { reader: Reader }
+
+pub fn viewer_for(caller: http.SignedIn<Text>) -> Viewer {
+  claim result.reader.owner == caller.id
+
+  Viewer { reader: private_rows.read_as(caller.id) }
+}
+
+pub fn Viewer.researcher(self) -> Str { @reader.owner }
+
+// Returns none if the digest is someone else's.
+pub fn read_digest(viewer: Viewer, stored: Private<Digest>) -> Digest? {
+  claim if result is not none { stored.owner == viewer.reader.owner }
+
+  stored.read(viewer.reader)
+}

@@ -1,0 +1,34 @@
+// The stored data, and the rules that every change to it follows.
+import server/private_rows { Private }
+import server/saved_state { Tx }
+import server/store
+
+// One researcher's request to digest some proteins.
+pub data Digest { submitted_at: Moment }
+
+// A digest's key is its researcher's id, and the name that they gave it.
+pub type State { pub digests: store.Table<(Text, Text), Private<Digest>> = store.Table() }
+pub State is store.Tables
+
+pub const database = saved_state.Database<State>.new()
+
+// Deletes the digests of a researcher who has left. The library calls it as that researcher.
+pub fn State.remove_member(edit self, edit tx: Tx, _member_id: Str) {
+  State { digests: _ } = self  // A new table won't compile until it's listed here.
+  _ = @digests.remove_range(:under(tx.user_id))
+}
+
+pub State is saved_state.Stored {
+  keeps_members = true
+
+  fn rules(before: State, after: State, edit tx: Tx) {
+    State { digests } = after  // A new table won't compile until it's listed here.
+
+    only_own = digests.all_changes(before.digests, ((owner, _), _, _) => owner == tx.user_id)
+    tx.guard_rule("a researcher can change only their own digests", only_own)
+
+    // A digest's owner decides who can read it.
+    true_owner = digests.all_new_values(before.digests, row => row.owner, id => id == tx.user_id)
+    tx.guard_rule("a digest belongs to the researcher who submitted it", true_owner)
+  }
+}

@@ -1,0 +1,36 @@
+// These tests break each rule in `State.rules` on purpose. The routes never do, so nothing else
+// would notice if a rule were weakened or removed.
+
+fn new_digest() -> Digest { Digest { submitted_at: Moment.epoch() } }
+
+fn add_digest(edit state: State, owner: Str, name: Str) {
+  state.digests.put((owner, name), Private(owner, new_digest()))
+}
+
+// Returns whether the rules let `user_id` make this edit, when Ann has one digest, called "gel".
+fn is_allowed(user_id: Str, make_edit: fn(edit State)) -> Bool {
+  var before = State {}
+  add_digest(edit before, "ann", "gel")
+  var after = copy before, tx = saved_state.fake_tx(user_id, Moment.epoch())
+  make_edit(edit after)
+  saved_state.run_rules(before, after, edit tx)
+  tx.broken_rule is none
+}
+
+test "a researcher can change only their own digests" {
+  expect is_allowed("ann", state => state.digests.remove(("ann", "gel")))
+  expect not is_allowed("bo", state => state.digests.remove(("ann", "gel")))
+  expect not is_allowed("bo", state => add_digest(edit state, "ann", "blot"))
+}
+
+test "a digest belongs to the researcher who submitted it" {
+  digest = Private("ann", new_digest())
+  expect not is_allowed("bo", state => state.digests.insert(("bo", "gel"), digest))
+}
+
+test "a removed researcher's digests are deleted, and nobody else's are" {
+  var state = State {}, tx = saved_state.fake_tx("ann", Moment.epoch())
+  for owner in ["ann", "bo"] { add_digest(edit state, owner, "gel") }
+  state.remove_member(edit tx, "ann")
+  expect state.digests.size() == 1 and state.digests.has(("bo", "gel"))
+}
