@@ -1,0 +1,57 @@
+// Returns each protein as "number name sequence", or else why the file is refused.
+fn read(file: [u8]) -> List<Text> {
+  var found = List<Text>()
+  each_protein(
+    file,
+    it => found.push("{it.number} {it.name} {residues.spell(it.sequence)}"),
+  ) catch e {
+    return [e.public_message()]
+  }
+
+  found
+}
+
+test "a protein's lines are joined, and its name is its header's first word" {
+  expect read(">sp|P1|A first one\nMKR\nPAK\n>B\nGG") == ["1 sp|P1|A MKRPAK", "2 B GG"]
+}
+
+test "the ways that real files differ don't matter" {
+  expect read("\u{feff}; a comment\r\n\r\n> A\r\nmk r\tP*\r\n\r\n>A\nX\n") == ["1 A MKRP", "2 A X"]
+}
+
+test "a file that can't be read is refused, with the line at fault" {
+  expect read("") == ["it has no proteins"]
+  expect read("\nMKR") == ["line 2: a protein has to begin with a header, such as >albumin"]
+  expect read(">\nMKR") == ["line 1: the header has no name"]
+  expect read(">A\n>B\nK") == ["line 1: this protein has no residues"]
+  expect read(">A\nK\n>B\n*") == ["line 3: this protein has no residues"]
+  expect read(">A\nMK\nM-R") == ["line 3: a sequence can only have letters"]
+  expect read(">A\nMK>B\nR") == ["line 2: a sequence can only have letters"]
+  expect read(">A\nMK*\nR") == ["line 3: a * can only be at the end of a protein"]
+  expect read(">A\u{1b}\nK") == ["line 1: a name has to be printable UTF-8"]
+  expect read(['>', 0xff, '\n', 'K']) == ["line 1: a name has to be printable UTF-8"]
+}
+
+test "a name and a sequence may be as long as their limits" {
+  (name, letters) = ("n".repeat(1_000), "A".repeat(100_000))
+  expect read(">{name}\n{letters}") == ["1 {name} {letters}"]
+  expect read(">{name}n\nA") == ["line 1: a name can have at most 1000 bytes"]
+  expect read(">n\n{letters}\nA") == ["line 3: a protein can have at most 100000 residues"]
+}
+
+type Width = Int where 1 <= it <= 80
+
+test "a sequence reads back however it's wrapped" (
+  first: Residue,
+  rest: List<Residue>,
+  width: Width,
+) {
+  letters = residues.spell([first] + rest)
+  var file = concat([">p"])
+  for line in letters.bytes.chunks(width) { file.append(concat(["\n", line])) }
+  expect read(file) == ["1 p {letters}"]
+}
+
+test "any bytes give proteins or a refusal" (bytes: List<u8>) {
+  expect not read(concat([each("", ">", ">p\n"), bytes])).is_empty()
+}
