@@ -6,12 +6,14 @@ import system
 import server/auth
 import server/config
 import server/http
+import server/mail
 import server/members
 import server/private_rows
 import server/saved_state
 import ./access
 import ./accounts
 import ./digests
+import ./outbox
 import ./state { database }
 
 // A saved digest can only be read for its researcher. That takes this claim and those in
@@ -36,17 +38,24 @@ fn main() {
 
   // Check the settings first, since opening the data may upgrade it, and that can't be undone.
   http_config.validate(host)
-  with saved_state.Store = database.open() {
+  mail_options = outbox.read_options()
+  _ = outbox.relay()
+
+  store_options = saved_state.Options { members: accounts.options }
+  with saved_state.Store = database.open(store_options),
+      settings.Given = settings.give(mail_options) {
     cores.each(config.core_count(port), _ => {
-      http.serve(
-        host,
-        port,
-        http_config,
-        sign_in,
-        http.coded_errors,
-        add_routes,
-        store: database.upkeep(),
-      )
+      with mail.Transport = outbox.relay() {
+        http.serve(
+          host,
+          port,
+          http_config,
+          sign_in,
+          http.coded_errors,
+          add_routes,
+          store: database.upkeep(),
+        )
+      }
     })
   }
 }

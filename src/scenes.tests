@@ -1,0 +1,36 @@
+// Helpers for tests that run the real server on a simulated network, disk and clock.
+import json
+import server/scenarios {
+  Reply, TestClient, anonymous, as_user, becomes_true, checkpoint, last_as_reply,
+  mail_relay_address,
+}
+import ./main
+
+pub fn with_server(scene: fn()) {
+  settings = ["SMTP={mail_relay_address("smtp")}", "MAIL_FROM=digests@example.org"]
+  scenarios.run(main.main, settings: settings, scene)
+}
+
+pub fn mailed_code(email: Str) -> Text {
+  since = checkpoint()
+  expect anonymous().post("/codes", json.object().put("email", email).finish()).status() == 202
+  expect becomes_true(20s, () => not since.outgoing_calls("MAIL {email}").is_empty())
+  body = last_as_reply(since.outgoing_calls("MAIL {email}")).body
+  body.words().get(3) else panic("the code is the fourth word")
+}
+
+pub fn join(email: Str, code: Str) -> Reply {
+  form = json.object().put("email", email).put("password", "a long password").put("code", code)
+  anonymous().post("/join", form.finish())
+}
+
+// Their address is NAME@LAB.
+pub fn sign_up(name: Str, lab: Str = "example.com") -> TestClient {
+  email = "{name}@{lab}"
+  as_user(name).with_login(join(email, mailed_code(email)))
+}
+
+pub fn log_in(name: Str) -> TestClient {
+  form = json.object().put("email", "{name}@example.com").put("password", "a long password")
+  as_user(name).with_login(anonymous().post("/login", form.finish()))
+}
