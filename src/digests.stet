@@ -1,17 +1,40 @@
 // The routes for a researcher's digests.
+import error
 import json { Json }
-import server/http { Request, SignedIn }
+import multipart
+import server/attachments
+import server/http { Created, Reply, Request, Response, SignedIn }
+import server/private_rows { Private }
+import server/rules
 import server/verbs { Verbs }
 import ./access
+import ./matching { Tolerance }
 import ./state { Digest, database }
+import ./uploads
 
-pub fn add_routes(edit router: http.Router<Text>) { router.read("GET /digests", list) }
+pub fn add_routes(edit router: http.Router<Text>) {
+  router.read("GET /digests", list)
+  router.read("GET /digests/:name", show)
+  router.with(http.Options { max_body: uploads.max_bytes, time_limit: 5m }, group => {
+    group.write("PUT /digests/:name", create)
+  })
+}
 
 // What a client is told about a digest.
-data Summary is Json { name: Text, submitted_at: Moment }
+data Summary is Json {
+  name: Text,
+  submitted_at: Moment,
+  missed_cleavages: Int,
+  tolerance_ppm: Tolerance,
+}
 
 fn summary(name: Str, digest: Digest) -> Summary {
-  Summary { name, submitted_at: digest.submitted_at }
+  Summary {
+    name,
+    submitted_at: digest.submitted_at,
+    missed_cleavages: digest.settings.missed_cleavages,
+    tolerance_ppm: digest.settings.tolerance,
+  }
 }
 
 type PageSize = Int where 1 <= it <= 200
@@ -30,4 +53,54 @@ fn list(caller: SignedIn<Text>, request: Request, wanted: Wanted) -> Listing {
 
     Listing { digests: page.items, next: page.next }
   })
+}
+
+fn own_digest(caller: SignedIn<Text>, request: Request, name: Str) -> Digest {
+  database.read(request, state => {
+    error.found(access.find_digest(state, access.viewer_for(caller), name))
+  })
+}
+
+fn show(caller: SignedIn<Text>, request: Request, name: Str) -> Summary {
+  summary(name, own_digest(caller, request, name))
+}
+
+// The researcher names the digest, so that a client that got no reply can safely send it again.
+fn create(caller: SignedIn<Text>, request: Request, name: Str, form: multipart.Form) -> Response {
+  uploads.check_name(name)
+  upload = uploads.read(form)
+  request.compute(() => upload.check_files())
+
+  by = rules.caller(caller)
+  contents = [upload.sequences, upload.masses]
+  attachments.create_many(
+    by,
+    caller.id,
+    database.upload_folder(),
+    contents,
+    database,
+    (state, tx, files) => {
+      viewer = access.writer_for(tx)
+      digest = Digest {
+        submitted_at: tx.now,
+        settings: upload.settings,
+        sequences: files[0],
+        masses: files[1],
+      }
+
+      if access.find_digest(state, viewer, name) is some(earlier) {
+        if asks_the_same(earlier, digest) { return http.json_of(200, summary(name, earlier)) }
+        fail error.conflict("you have a different digest of that name", code: "name_taken")
+      }
+
+      state.digests.insert(viewer.key(name), Private(tx.user_id, digest))
+      Created(summary(name, digest)).respond()
+    },
+  )
+}
+
+fn asks_the_same(a: Digest, b: Digest) -> Bool {
+  a.settings == b.settings
+    and a.sequences.sha256 == b.sequences.sha256
+    and a.masses.sha256 == b.masses.sha256
 }

@@ -18,7 +18,7 @@ import ./state { database }
 
 // A saved digest can only be read for its researcher. That takes this claim and those in
 // access.stet. It trusts sign-in, and doesn't follow a digest once it has been read.
-claim never uses private_rows.read_as except [access.viewer_for]
+claim never uses private_rows.read_as except [access.viewer_for, access.writer_for]
 
 fn add_routes(edit router: http.Router<Text>) {
   accounts.add_routes(edit router)

@@ -1,5 +1,6 @@
 // Helpers for tests that run the real server on a simulated network, disk and clock.
 import json
+import multipart
 import server/scenarios {
   Reply, TestClient, anonymous, as_user, becomes_true, checkpoint, last_as_reply,
   mail_relay_address,
@@ -33,4 +34,31 @@ pub fn sign_up(name: Str, lab: Str = "example.com") -> TestClient {
 pub fn log_in(name: Str) -> TestClient {
   form = json.object().put("email", "{name}@example.com").put("password", "a long password")
   as_user(name).with_login(anonymous().post("/login", form.finish()))
+}
+
+// By default, LVNELTEFAK matches the first mass, and nothing matches the second.
+pub data Form {
+  sequences: Text = ">albumin\nMRLVNELTEFAKAXK\n",
+  masses: Text = "1162.62\n500\n",
+  missed_cleavages: Text = "1",
+  tolerance_ppm: Text = "10",
+}
+
+pub fn put_parts(client: TestClient, name: Str, parts: [multipart.Part]) -> Reply {
+  encoded = multipart.encode(parts) catch _ { panic("the test's form is valid") }
+  client.with_header("content-type", encoded.content_type)
+    .call_with_bytes("PUT", "/digests/{name}", encoded.body)
+}
+
+pub fn Form.parts(self) -> List<multipart.Part> {
+  [
+    :file("sequences", "proteins.fasta", "text/plain", @sequences),
+    :file("masses", "masses.txt", "text/plain", @masses),
+    :field("missed_cleavages", @missed_cleavages),
+    :field("tolerance_ppm", @tolerance_ppm),
+  ]
+}
+
+pub fn submit(client: TestClient, name: Str, form: Form = Form {}) -> Reply {
+  put_parts(client, name, form.parts())
 }

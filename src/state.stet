@@ -1,10 +1,14 @@
 // The stored data, and the rules that every change to it follows.
+import server/attachments { File }
 import server/private_rows { Private }
 import server/saved_state { Tx }
 import server/store
+import ./search
+
+const max_digests_per_researcher = 10_000
 
 // One researcher's request to digest some proteins.
-pub data Digest { submitted_at: Moment }
+pub data Digest { submitted_at: Moment, settings: search.Settings, sequences: File, masses: File }
 
 // A digest's key is its researcher's id, and the name that they gave it.
 pub type State { pub digests: store.Table<(Text, Text), Private<Digest>> = store.Table() }
@@ -21,6 +25,7 @@ pub fn State.remove_member(edit self, edit tx: Tx, _member_id: Str) {
 pub State is saved_state.Stored {
   keeps_members = true
   keeps_jobs = true
+  keeps_files = true
 
   fn rules(before: State, after: State, edit tx: Tx) {
     State { digests } = after  // A new table won't compile until it's listed here.
@@ -31,5 +36,12 @@ pub State is saved_state.Stored {
     // A digest's owner decides who can read it.
     true_owner = digests.all_new_values(before.digests, row => row.owner, id => id == tx.user_id)
     tx.guard_rule("a digest belongs to the researcher who submitted it", true_owner)
+
+    count = digests.count_under(tx.user_id)
+    tx.guard_rule(
+      "a researcher has at most 10,000 digests",
+      count <= max_digests_per_researcher or count <= before.digests.count_under(tx.user_id),
+      message: "You have too many digests. Delete some first.",
+    )
   }
 }

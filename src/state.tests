@@ -1,7 +1,14 @@
 // These tests break each rule in `State.rules` on purpose. The routes never do, so nothing else
 // would notice if a rule were weakened or removed.
 
-fn new_digest() -> Digest { Digest { submitted_at: Moment.epoch() } }
+fn new_digest() -> Digest {
+  Digest {
+    submitted_at: Moment.epoch(),
+    settings: search.Settings { missed_cleavages: 0, tolerance: 10 },
+    sequences: attachments.fake_file(),
+    masses: attachments.fake_file(),
+  }
+}
 
 fn add_digest(edit state: State, owner: Str, name: Str) {
   state.digests.put((owner, name), Private(owner, new_digest()))
@@ -26,6 +33,11 @@ test "a researcher can change only their own digests" {
 test "a digest belongs to the researcher who submitted it" {
   digest = Private("ann", new_digest())
   expect not is_allowed("bo", state => state.digests.insert(("bo", "gel"), digest))
+}
+
+test "a researcher has at most 10,000 digests" {
+  expect is_allowed("ann", state => for i in 1..10_000 { add_digest(edit state, "ann", "{i}") })
+  expect not is_allowed("ann", state => for i in 0..10_000 { add_digest(edit state, "ann", "{i}") })
 }
 
 test "a removed researcher's digests are deleted, and nobody else's are" {

@@ -1,0 +1,75 @@
+import tasks
+import server/scenarios { anonymous, kill, start }
+import ./scenes { Form, put_parts, sign_up, submit, with_server }
+
+test "a digest is saved with its settings, for its researcher alone" with scenarios {
+  with_server(() => {
+    (ann, bo) = (sign_up("ann"), sign_up("bo"))
+    expect submit(ann, "gel", Form { missed_cleavages: "9", tolerance_ppm: "4.5" }).status() == 201
+    expect submit(anonymous(), "gel").status() == 401
+
+    kill()
+    start([])
+    expect ann.get("/digests/gel").int_at("missed_cleavages") == 9
+    expect ann.get("/digests").json_at("digests.0.tolerance_ppm") == "4.500"
+    expect bo.get("/digests/gel").status() == 404
+    expect submit(bo, "gel").status() == 201
+  })
+}
+
+test "an upload may be sent again, but its name can't be used for another" with scenarios {
+  with_server(() => {
+    ann = sign_up("ann")
+    expect submit(ann, "gel").status() == 201
+    expect submit(ann, "gel").status() == 200
+    for other in [Form { sequences: ">p\nK" }, Form { masses: "1" }, Form { tolerance_ppm: "1" }] {
+      expect submit(ann, "gel", other).status() == 409
+    }
+
+    expect ann.get("/digests").int_at("digests.size") == 1
+  })
+}
+
+test "when two uploads race for a name, only one gets it" with scenarios {
+  with_server(() => {
+    ann = sign_up("ann")
+    statuses = simulate(only: [], () => tasks.map_index(2, i => {
+      submit(ann, "gel", Form { missed_cleavages: "{i}" }).status()
+    }))
+
+    expect statuses.sorted() == [201, 409]
+    expect statuses[ann.get("/digests/gel").int_at("missed_cleavages")] == 201
+  })
+}
+
+fn refused_field(reply: scenarios.Reply) -> Text {
+  expect reply.status() == 400
+  reply.text_at("field")
+}
+
+test "a bad upload is refused, with the field at fault" with scenarios {
+  with_server(() => {
+    ann = sign_up("ann")
+    for missed_cleavages in ["-1", "10", "1.5", ""] {
+      expect refused_field(submit(ann, "gel", Form { missed_cleavages })) == "missed_cleavages"
+    }
+
+    for tolerance_ppm in ["-0.001", "100000.001", "0.0001", "ten"] {
+      expect refused_field(submit(ann, "gel", Form { tolerance_ppm })) == "tolerance_ppm"
+    }
+
+    form = Form {}
+    for at, field in ["sequences", "masses", "missed_cleavages", "tolerance_ppm"] {
+      var parts = form.parts()
+      _ = parts.remove(at)
+      expect refused_field(put_parts(ann, "gel", parts)) == field
+    }
+
+    expect refused_field(submit(ann, "gel", Form { masses: "1\nx" })) == "masses"
+    reply = submit(ann, "gel", Form { sequences: ">p\nK\n>q\nK2" })
+    expect refused_field(reply) == "sequences" and reply.contains("line 4")
+
+    for name in ["a%20b", "a%0Ab", "n".repeat(81)] { expect submit(ann, name).status() == 400 }
+    expect ann.get("/digests").int_at("digests.size") == 0
+  })
+}

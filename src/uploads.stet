@@ -1,0 +1,55 @@
+// Reads the form that a researcher submits, and refuses one that couldn't be digested.
+import error
+import multipart
+import ./fasta
+import ./mass_list
+import ./matching { Ppm, Tolerance }
+import ./search { MissedCleavages }
+
+pub const max_bytes = 50_000_000  // for the whole form
+
+pub data Upload { sequences: [u8], masses: [u8], settings: search.Settings }
+
+// A digest's name goes in an email's subject, and in the names of files.
+pub fn check_name(name: Str) {
+  error.check(
+    1 <= name.size <= 80
+      and name.bytes.all(byte => byte.is_letter() or byte.is_digit() or byte is '-' | '_' | '.'),
+    "a digest's name is 1 to 80 letters, digits, hyphens, underscores and dots",
+  )
+}
+
+pub fn read(form: multipart.Form) -> Upload {
+  missed_cleavages = error.check_field(
+    "missed_cleavages",
+    parse_missed_cleavages(form.fields.get("missed_cleavages")),
+    "has to be a whole number from 0 to 9",
+  )
+  tolerance = error.check_field(
+    "tolerance_ppm",
+    parse_tolerance(form.fields.get("tolerance_ppm")),
+    "has to be a number from 0 to 100000, with at most 3 decimals",
+  )
+  Upload {
+    sequences: file_in(form, "sequences"),
+    masses: file_in(form, "masses"),
+    settings: search.Settings { missed_cleavages, tolerance },
+  }
+}
+
+fn parse_missed_cleavages(text: Str?) -> MissedCleavages? {
+  MissedCleavages.of(try (try text).to_int())
+}
+
+fn parse_tolerance(text: Str?) -> Tolerance? { Tolerance.of(try Ppm.read(try text)) }
+
+fn file_in(form: multipart.Form, field: Str) -> [u8] {
+  file = form.file(field) else fail error.with_field(error.bad_request("has to be a file"), field)
+  file.content
+}
+
+// Reads both files to their ends, so that a mistake is reported now, and not after a wait in line.
+pub fn Upload.check_files(self) {
+  _ = mass_list.read(@masses) catch e { fail error.with_field(e, "masses") }
+  fasta.each_protein(@sequences, _ => {}) catch e { fail error.with_field(e, "sequences") }
+}
