@@ -1,5 +1,6 @@
 // Who may see what: a researcher sees their own digests, and nobody else does. Other modules look
 // inside a row only through these functions.
+import json { Json }
 import server/http
 import server/private_rows { Private, Reader }
 import server/saved_state { Tx }
@@ -35,4 +36,23 @@ pub fn read_digest(viewer: Viewer, stored: Private<Digest>) -> Digest? {
 // Returns the viewer's own digest of this name.
 pub fn find_digest(state: State, viewer: Viewer, name: Str) -> Digest? {
   read_digest(viewer, try state.digests.get(viewer.key(name)))
+}
+
+// What a job holds, so that it can work on one digest when its researcher isn't there.
+pub type Ticket { pub readonly researcher: Text, pub readonly name: Text, id: Text }
+pub Ticket is Json { is_saved = true }
+
+pub fn Viewer.ticket(self, name: Str, digest: Digest) -> Ticket {
+  Ticket { researcher: @researcher(), name, id: digest.id }
+}
+
+pub fn Ticket.key(self) -> (Text, Text) { (@researcher, @name) }
+
+// Returns none if the digest has been deleted, even if another now has its name.
+pub fn digest_for(state: State, ticket: Ticket) -> Digest? {
+  claim if result is some(digest) { digest.id == ticket.id }
+
+  viewer = Viewer { reader: private_rows.read_as(ticket.researcher) }
+  digest = try find_digest(state, viewer, ticket.name)
+  if digest.id == ticket.id { digest } else { none }
 }

@@ -8,17 +8,22 @@ import server/private_rows { Private }
 import server/rules
 import server/verbs { Verbs }
 import ./access
+import ./digesting
 import ./matching { Tolerance }
-import ./state { Digest, database }
+import ./search
+import ./state { Digest, Failure, database }
 import ./uploads
 
 pub fn add_routes(edit router: http.Router<Text>) {
   router.read("GET /digests", list)
   router.read("GET /digests/:name", show)
+  router.stream("GET /digests/:name/matches", download_matches)
   router.with(http.Options { max_body: uploads.max_bytes, time_limit: 5m }, group => {
     group.write("PUT /digests/:name", create)
   })
 }
+
+type Status = waiting | done | failed
 
 // What a client is told about a digest.
 data Summary is Json {
@@ -26,14 +31,23 @@ data Summary is Json {
   submitted_at: Moment,
   missed_cleavages: Int,
   tolerance_ppm: Tolerance,
+  status: Status = :waiting,
+  counts: search.Counts? = none,
+  failure: Failure? = none,
 }
 
 fn summary(name: Str, digest: Digest) -> Summary {
-  Summary {
+  asked = Summary {
     name,
     submitted_at: digest.submitted_at,
     missed_cleavages: digest.settings.missed_cleavages,
     tolerance_ppm: digest.settings.tolerance,
+  }
+
+  match digest.outcome {
+    none => asked
+    some(:done(report)) => Summary { ..asked, status: :done, counts: report.counts }
+    some(:failed(failure)) => Summary { ..asked, status: :failed, failure }
   }
 }
 
@@ -65,6 +79,19 @@ fn show(caller: SignedIn<Text>, request: Request, name: Str) -> Summary {
   summary(name, own_digest(caller, request, name))
 }
 
+fn download_matches(caller: SignedIn<Text>, edit out: http.Stream, request: Request, name: Str) {
+  some(:done(report)) = own_digest(caller, request, name).outcome
+    else fail error.conflict("this digest is waiting or has failed", code: "no_results")
+  attachments.send(
+    request,
+    database.upload_folder(),
+    report.file,
+    "text/csv",
+    "{name}.csv",
+    edit out,
+  )
+}
+
 // The researcher names the digest, so that a client that got no reply can safely send it again.
 fn create(caller: SignedIn<Text>, request: Request, name: Str, form: multipart.Form) -> Response {
   uploads.check_name(name)
@@ -82,6 +109,7 @@ fn create(caller: SignedIn<Text>, request: Request, name: Str, form: multipart.F
     (state, tx, files) => {
       viewer = access.writer_for(tx)
       digest = Digest {
+        id: tx.new_id(),
         submitted_at: tx.now,
         settings: upload.settings,
         sequences: files[0],
@@ -94,6 +122,7 @@ fn create(caller: SignedIn<Text>, request: Request, name: Str, form: multipart.F
       }
 
       state.digests.insert(viewer.key(name), Private(tx.user_id, digest))
+      digesting.join_line(edit tx, viewer.ticket(name, digest))
       Created(summary(name, digest)).respond()
     },
   )

@@ -3,6 +3,7 @@
 import cores
 import settings
 import system
+import server/attachments
 import server/auth
 import server/config
 import server/http
@@ -12,17 +13,24 @@ import server/private_rows
 import server/saved_state
 import ./access
 import ./accounts
+import ./deployment
+import ./digesting
 import ./digests
 import ./outbox
 import ./state { database }
 
 // A saved digest can only be read for its researcher. That takes this claim and those in
 // access.stet. It trusts sign-in, and doesn't follow a digest once it has been read.
-claim never uses private_rows.read_as except [access.viewer_for, access.writer_for]
+claim never uses private_rows.read_as except [
+  access.viewer_for,
+  access.writer_for,
+  access.digest_for,
+]
 
 fn add_routes(edit router: http.Router<Text>) {
   accounts.add_routes(edit router)
   digests.add_routes(edit router)
+  digesting.add_workers(edit router)
   router.health("/healthz", () => true)
 }
 
@@ -38,12 +46,15 @@ fn main() {
 
   // Check the settings first, since opening the data may upgrade it, and that can't be undone.
   http_config.validate(host)
-  mail_options = outbox.read_options()
+  chosen = deployment.read()
   _ = outbox.relay()
 
-  store_options = saved_state.Options { members: accounts.options }
-  with saved_state.Store = database.open(store_options),
-      settings.Given = settings.give(mail_options) {
+  store_options = saved_state.Options {
+    members: accounts.options,
+    files: attachments.Options { max_bytes_per_owner: chosen.quota_bytes },
+  }
+
+  with saved_state.Store = database.open(store_options), settings.Given = settings.give(chosen) {
     cores.each(config.core_count(port), _ => {
       with mail.Transport = outbox.relay() {
         http.serve(

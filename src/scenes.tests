@@ -7,10 +7,14 @@ import server/scenarios {
 }
 import ./main
 
-pub fn with_server(scene: fn()) {
-  settings = ["SMTP={mail_relay_address("smtp")}", "MAIL_FROM=digests@example.org"]
+pub fn with_settings(extra: [Str], scene: fn()) {
+  relay = "SMTP={mail_relay_address("smtp")}"
+  var settings: List<Str> = [relay, "MAIL_FROM=digests@example.org"]
+  settings.extend(extra)
   scenarios.run(main.main, settings: settings, scene)
 }
+
+pub fn with_server(scene: fn()) { with_settings([], scene) }
 
 pub fn mailed_code(email: Str) -> Text {
   since = checkpoint()
@@ -61,4 +65,13 @@ pub fn Form.parts(self) -> List<multipart.Part> {
 
 pub fn submit(client: TestClient, name: Str, form: Form = Form {}) -> Reply {
   put_parts(client, name, form.parts())
+}
+
+// The one match of the default form.
+pub const albumin_row = "albumin,1,3,12,LVNELTEFAK,0,1162623389,1,1162620000,-3389,-2.915\r\n"
+
+// Waits until the digest is done or has failed, and returns what the server says of it.
+pub fn finished(client: TestClient, name: Str) -> Reply {
+  expect becomes_true(5m, () => client.get("/digests/{name}").text_at("status") != "waiting")
+  client.get("/digests/{name}")
 }

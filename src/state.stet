@@ -8,7 +8,20 @@ import ./search
 const max_digests_per_researcher = 10_000
 
 // One researcher's request to digest some proteins.
-pub data Digest { submitted_at: Moment, settings: search.Settings, sequences: File, masses: File }
+pub data Digest {
+  id: Text,  // This tells it from a deleted digest that had the same name.
+  submitted_at: Moment,
+  settings: search.Settings,
+  sequences: File,
+  masses: File,
+  outcome: Outcome? = none,  // It has none while it waits.
+}
+
+pub type Outcome = done(Report) | failed(Failure)
+pub type Failure = too_many_matches | over_quota
+
+// `file` lists the matches, as CSV.
+pub data Report { file: File, counts: search.Counts }
 
 // A digest's key is its researcher's id, and the name that they gave it.
 pub type State { pub digests: store.Table<(Text, Text), Private<Digest>> = store.Table() }

@@ -3,6 +3,7 @@
 
 fn new_digest() -> Digest {
   Digest {
+    id: "1",
     submitted_at: Moment.epoch(),
     settings: search.Settings { missed_cleavages: 0, tolerance: 10 },
     sequences: attachments.fake_file(),

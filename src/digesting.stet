@@ -1,0 +1,104 @@
+// The line in which digests wait, and the work that's done on each when its turn comes. The line is
+// saved with the digests, so a restart loses none.
+import cores
+import error
+import streams
+import tasks
+import server/attachments
+import server/http
+import server/jobs
+import server/private_rows { Private }
+import server/rules
+import server/saved_state { Operator, Tx }
+import ./access { Ticket }
+import ./deployment
+import ./files
+import ./mass_list
+import ./search
+import ./state { Digest, Failure, Outcome, Report, State, database }
+
+data Line {}
+
+Line is jobs.Queue {
+  name = "digests"
+  Value = Ticket
+}
+
+// Labs take turns, and one lab never has both workers. An upload was checked as it came in, so a
+// failure here is the server's, and the digest keeps its place until that's mended.
+const line_options = jobs.Options {
+  max_concurrent: 2,
+  max_concurrent_per_owner: 1,
+  give_up: :not_ever,
+  try_timeout: 30m,
+  limits: tasks.Limits { cpu: :total(20m) },
+}
+
+pub fn add_workers(edit router: http.Router<Text>) {
+  database.background(edit router, operator => {
+    Line {}.run_calls(database, :exact, job => work_on(job.value, operator), line_options)
+  })
+}
+
+// Call this in the change that saves the digest.
+pub fn join_line(edit tx: Tx, ticket: Ticket) {
+  researcher = tx.members.get(ticket.researcher) else panic("whoever submits a digest is a member")
+  Line {}.add(edit tx, lab_of(researcher.name), ticket)
+}
+
+fn lab_of(email: Str) -> Text {
+  domain = email.cut_last('@').1 else panic("a researcher's name is an email address")
+  domain.lower_ascii()
+}
+
+// Returns none if the digest has been deleted, or an earlier try finished it.
+fn waiting_digest(state: State, ticket: Ticket) -> Digest? {
+  digest = try access.digest_for(state, ticket)
+  if digest.outcome is none { digest } else { none }
+}
+
+fn work_on(ticket: Ticket, operator: Operator) {
+  digest = waiting_digest(database.state(), ticket) else return
+  (sequences, masses) = (files.read(digest.sequences), files.read(digest.masses))
+  max_bytes = deployment.get().max_results_bytes
+  computed = cores.compute(
+    () => search.run(sequences, mass_list.read(masses), digest.settings, max_bytes)
+  ) catch search.TooManyMatches(_) {
+    return save_failure(ticket, operator, :too_many_matches)
+  }
+
+  results = computed else fail error.unavailable("the search was interrupted")
+
+  save_results(ticket, operator, results) catch e {
+    if e.client_code() != "over_quota" { fail e }
+    save_failure(ticket, operator, :over_quota)
+  }
+}
+
+fn save_results(ticket: Ticket, operator: Operator, results: search.Results) {
+  var at: Size = 0
+  attachments.create(
+    rules.no_caller(),
+    ticket.researcher,
+    database.upload_folder(),
+    results.csv.size,
+    () => streams.next_from(results.csv, edit at),
+    database,
+    (state, tx, file) => {
+      finish(edit state, edit tx, ticket, operator, :done(Report { file, counts: results.counts }))
+    },
+  )
+}
+
+fn save_failure(ticket: Ticket, operator: Operator, failure: Failure) {
+  database.change(rules.no_caller(), (state, tx) => {
+    finish(edit state, edit tx, ticket, operator, :failed(failure))
+  })
+}
+
+fn finish(edit state: State, edit tx: Tx, ticket: Ticket, operator: Operator, outcome: Outcome) {
+  var digest = waiting_digest(state, ticket) else return
+  digest.outcome = outcome
+  tx.act_for(operator, ticket.researcher)
+  state.digests.put(ticket.key(), Private(ticket.researcher, digest))
+}
