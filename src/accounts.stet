@@ -6,6 +6,7 @@ import smtp
 import server/account
 import server/email_codes
 import server/http { Anyone, NoLimit, Request, Response, SignedIn }
+import server/jobs
 import server/members
 import server/saved_state { Draft }
 import server/verbs { Verbs }
@@ -38,10 +39,12 @@ fn request_code(_: Anyone<NoLimit>, request: Request, form: CodeRequest) -> Resp
 }
 
 fn mail_code(address: smtp.Address, code: Str) {
-  outbox.send(address, "", outbox.Message {
+  message = outbox.Message {
     subject: "Your sign-up code",
     text: "Your code is: {code}\n\nIt works for an hour. If you didn't ask for it, ignore this.\n",
-  })
+  }
+
+  jobs.require_sent(outbox.try_send(address, "", message))
 }
 
 data SignUp is Json { email: Text, password: account.Password, code: Text }

@@ -2,13 +2,21 @@
 import settings
 import smtp
 
-pub data Deployment { sender: smtp.Address, max_results_bytes: Size, quota_bytes: Size }
+pub data Deployment {
+  sender: smtp.Address,
+  max_attachment_bytes: Size,
+  max_results_bytes: Size,
+  quota_bytes: Size,
+}
 
 pub fn read() -> Deployment {
   sender = settings.parsed("MAIL_FROM", text => smtp.Address.parse(text), "an email address")
     else fail settings.invalid("MAIL_FROM", "it isn't set")
   Deployment {
     sender,
+    // The least has room for the longest row. The default is under 10 MB once it's in base64.
+    max_attachment_bytes: settings.int("MAX_ATTACHMENT_BYTES", 30_000, 1_000_000_000)
+      else 7_000_000,
     max_results_bytes: settings.int("MAX_RESULTS_BYTES", 1_000, 1_000_000_000) else 100_000_000,
     quota_bytes: settings.int("QUOTA_BYTES", 1_000, 1 << 50) else 1_000_000_000,
   }

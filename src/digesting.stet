@@ -13,7 +13,9 @@ import server/saved_state { Operator, Tx }
 import ./access { Ticket }
 import ./deployment
 import ./files
+import ./mailing
 import ./mass_list
+import ./parts
 import ./search
 import ./state { Digest, Failure, Outcome, Report, State, database }
 
@@ -76,6 +78,8 @@ fn work_on(ticket: Ticket, operator: Operator) {
 }
 
 fn save_results(ticket: Ticket, operator: Operator, results: search.Results) {
+  room = deployment.get().max_attachment_bytes - search.header.size
+  row_parts = parts.split(results.csv, search.header.size, room)
   var at: Size = 0
   attachments.create(
     rules.no_caller(),
@@ -85,7 +89,8 @@ fn save_results(ticket: Ticket, operator: Operator, results: search.Results) {
     () => streams.next_from(results.csv, edit at),
     database,
     (state, tx, file) => {
-      finish(edit state, edit tx, ticket, operator, :done(Report { file, counts: results.counts }))
+      report = Report { file, counts: results.counts, parts: row_parts }
+      finish(edit state, edit tx, ticket, operator, :done(report))
     },
   )
 }
@@ -101,4 +106,5 @@ fn finish(edit state: State, edit tx: Tx, ticket: Ticket, operator: Operator, ou
   digest.outcome = outcome
   tx.act_for(operator, ticket.researcher)
   state.digests.put(ticket.key(), Private(ticket.researcher, digest))
+  mailing.queue_email(edit tx, ticket)
 }

@@ -11,7 +11,7 @@ import ./access
 import ./digesting
 import ./matching { Tolerance }
 import ./search
-import ./state { Digest, Failure, database }
+import ./state { Delivery, Digest, Failure, database }
 import ./uploads
 
 pub fn add_routes(edit router: http.Router<Text>) {
@@ -34,6 +34,7 @@ data Summary is Json {
   status: Status = :waiting,
   counts: search.Counts? = none,
   failure: Failure? = none,
+  email: Delivery,
 }
 
 fn summary(name: Str, digest: Digest) -> Summary {
@@ -42,6 +43,7 @@ fn summary(name: Str, digest: Digest) -> Summary {
     submitted_at: digest.submitted_at,
     missed_cleavages: digest.settings.missed_cleavages,
     tolerance_ppm: digest.settings.tolerance,
+    email: digest.delivery,
   }
 
   match digest.outcome {

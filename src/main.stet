@@ -16,6 +16,7 @@ import ./accounts
 import ./deployment
 import ./digesting
 import ./digests
+import ./mailing
 import ./outbox
 import ./state { database }
 
@@ -31,6 +32,7 @@ fn add_routes(edit router: http.Router<Text>) {
   accounts.add_routes(edit router)
   digests.add_routes(edit router)
   digesting.add_workers(edit router)
+  mailing.add_sender(edit router)
   router.health("/healthz", () => true)
 }
 

@@ -15,7 +15,7 @@ test "a new researcher has no digests, and a stranger can't list any" with scena
 fn set_up_researcher(name: Str) -> Customer {
   (owner, spare) = (sign_up(name), log_in(name))
   _ = submit(owner, "gel-of-{name}", Form { sequences: ">{name}\nMRLVNELTEFAK" })
-  _ = scenes.finished(owner, "gel-of-{name}")
+  _ = scenes.delivered(owner, "gel-of-{name}")
   Customer { people: [owner], leavers: [(spare, spare.new_request("POST", "/logout", ""))] }
 }
 

@@ -1,7 +1,7 @@
 // Sends email through the operator's SMTP relay.
+import error
 import settings
 import smtp
-import server/jobs
 import server/mail
 import ./deployment
 
@@ -14,16 +14,17 @@ pub fn relay() -> mail.Relay {
   }
 }
 
-pub data Message { subject: Text, text: Text }
+pub data Message { subject: Text, text: Text, attachments: List<smtp.Attachment> = [] }
 
 // Makes one attempt, for a job to repeat. Mailboxes hide a second email that has the same `key`,
 // unless it's "".
-pub fn send(to: smtp.Address, key: Str, take message: Message) {
+pub fn try_send(to: smtp.Address, key: Str, take message: Message) -> error.Verdict<Text> {
   sender = deployment.get().sender
-  jobs.require_sent(mail.try_send(key, smtp.Mail {
+  mail.try_send(key, smtp.Mail {
     sender: smtp.Mailbox { name: "Peptide Digest Mass Matcher", address: sender },
     to: [smtp.Mailbox { name: "", address: to }],
     subject: message.subject,
     text: message.text,
-  }))
+    attachments: message.attachments,
+  })
 }

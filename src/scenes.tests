@@ -75,3 +75,9 @@ pub fn finished(client: TestClient, name: Str) -> Reply {
   expect becomes_true(5m, () => client.get("/digests/{name}").text_at("status") != "waiting")
   client.get("/digests/{name}")
 }
+
+// Waits until the digest's emails are no longer pending, and returns how that ended.
+pub fn delivered(client: TestClient, name: Str) -> Text {
+  expect becomes_true(30m, () => client.get("/digests/{name}").text_at("email") != "pending")
+  client.get("/digests/{name}").text_at("email")
+}

@@ -3,6 +3,7 @@ import server/attachments { File }
 import server/private_rows { Private }
 import server/saved_state { Tx }
 import server/store
+import ./parts { Part }
 import ./search
 
 const max_digests_per_researcher = 10_000
@@ -15,13 +16,16 @@ pub data Digest {
   sequences: File,
   masses: File,
   outcome: Outcome? = none,  // It has none while it waits.
+  emails_sent: Size = 0,
+  delivery: Delivery = :pending,
 }
 
 pub type Outcome = done(Report) | failed(Failure)
 pub type Failure = too_many_matches | over_quota
+pub type Delivery = pending | sent | undeliverable
 
-// `file` lists the matches, as CSV.
-pub data Report { file: File, counts: search.Counts }
+// `file` lists the matches, as CSV. Each of its `parts` goes in one email.
+pub data Report { file: File, counts: search.Counts, parts: List<Part> }
 
 // A digest's key is its researcher's id, and the name that they gave it.
 pub type State { pub digests: store.Table<(Text, Text), Private<Digest>> = store.Table() }

@@ -1,0 +1,139 @@
+// Emails a finished digest's outcome to its researcher, one part of the results at a time.
+import error
+import smtp
+import server/http
+import server/jobs
+import server/mail
+import server/private_rows { Private }
+import server/saved_state { Operator, Tx }
+import ./access { Ticket }
+import ./files
+import ./outbox { Message }
+import ./search
+import ./state { Digest, Failure, Report, State, database }
+
+data Emails {}
+
+Emails is jobs.Queue {
+  name = "emails"
+  Value = Ticket
+}
+
+pub fn add_sender(edit router: http.Router<Text>) {
+  database.background(edit router, operator => {
+    Emails {}.run(
+      database,
+      :one_peer,
+      attempt,
+      (state, tx, ticket, answer) => record(edit state, edit tx, ticket, operator, answer),
+      jobs.Options { try_timeout: mail.try_timeout },
+    )
+  })
+}
+
+// Queues the digest's next email. Call this in the change that saves its outcome.
+pub fn queue_email(edit tx: Tx, ticket: Ticket) {
+  Emails {}.add(edit tx, ticket.researcher, ticket)
+}
+
+type Answer = accepted | undeliverable | no_longer_wanted
+
+// A failure is tried again, until the relay refuses the email or the queue is about to give up.
+fn attempt(job: jobs.Job<Ticket>) -> Answer {
+  send_next(job.value, job.idempotency_key) catch e {
+    if not job.is_last_try { fail e }
+    undeliverable(e)
+  }
+}
+
+fn undeliverable(reason: error.Error) -> Answer {
+  Log.line("gave up emailing a digest's outcome: {reason}")
+  :undeliverable
+}
+
+fn send_next(ticket: Ticket, key: Str) -> Answer {
+  digest = access.digest_for(database.state(), ticket) else return :no_longer_wanted
+  researcher = database.members().get(ticket.researcher) else return :no_longer_wanted
+  address = smtp.Address.parse_international(researcher.name)
+    else panic("a researcher's name is an email address")
+  message = match (digest.outcome else panic("an email is queued with the outcome")) {
+    :done(report) => results_message(ticket.name, digest, report)
+    :failed(failure) => failure_message(ticket.name, failure)
+  }
+
+  verdict = outbox.try_send(address, key, message)
+  if verdict is :give_up(reason, _) { return undeliverable(reason) }
+  jobs.require_sent(verdict)
+  :accepted
+}
+
+fn record(edit state: State, edit tx: Tx, ticket: Ticket, operator: Operator, answer: Answer) {
+  var digest = access.digest_for(state, ticket) else return
+  match answer {
+    :no_longer_wanted => return
+    :undeliverable => digest.delivery = :undeliverable
+    :accepted => {
+      digest.emails_sent += 1
+      if digest.outcome is some(:done(report)) and digest.emails_sent < report.parts.size {
+        queue_email(edit tx, ticket)
+      } else {
+        digest.delivery = :sent
+      }
+    }
+  }
+
+  tx.act_for(operator, ticket.researcher)
+  state.digests.put(ticket.key(), Private(ticket.researcher, digest))
+}
+
+// Each part begins with the header, so that it can be opened alone.
+fn results_message(name: Str, digest: Digest, report: Report) -> Message {
+  part = report.parts[digest.emails_sent]
+  rows = files.read_part(report.file, part.start, part.end)
+  (number, total) = (digest.emails_sent + 1, report.parts.size)
+  (label, suffix) = if total == 1 {
+    ("", "")
+  } else {
+    (" (part {number} of {total})", "-part{number}")
+  }
+
+  Message {
+    subject: "Digest {name}: {report.counts.matches.with_noun("match", "matches")}{label}",
+    text: results_text(name, digest.settings, report.counts),
+    attachments: [
+      smtp.Attachment {
+        name: "{name}{suffix}.csv",
+        media_type: "text/csv",
+        bytes: concat([search.header, rows]),
+      },
+    ],
+  }
+}
+
+fn results_text(name: Str, settings: search.Settings, counts: search.Counts) -> Text {
+  """
+    Your digest {name} is done. Its matches are attached.
+
+    Missed cleavages: at most {settings.missed_cleavages}
+    Tolerance: {settings.tolerance.text().without_trailing_zeros()} ppm
+    Proteins: {counts.proteins}
+    Peptides: {counts.peptides}
+    Peptides that have a B, an X or a Z, and so can't match: {counts.ambiguous_peptides}
+    Matches: {counts.matches}
+
+    Positions count from 1. Masses are neutral and monoisotopic, in microdaltons.
+    An error is the observed mass less the peptide's.
+
+    """
+}
+
+fn failure_message(name: Str, failure: Failure) -> Message {
+  advice = match failure {
+    :too_many_matches =>
+      "it has too many matches. Try a lower tolerance, or fewer proteins or masses."
+    :over_quota =>
+      "you have no room left for its results. Delete some digests, and submit it again."
+  }
+
+  Message { subject: "Digest {name} failed", text: "Your digest {name} failed, because {advice}\n" }
+}

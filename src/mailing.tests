@@ -1,0 +1,122 @@
+import server/scenarios {
+  OutgoingCall, becomes_true, checkpoint, consistently, day, set_peer, wait,
+}
+import ./scenes {
+  Form, albumin_row, delivered, finished, sign_up, submit, with_server, with_settings,
+}
+
+// The fake relay decodes an attachment, puts it after the text, and changes each CR LF to LF.
+fn attachment(email: OutgoingCall, file_name: Str) -> Text {
+  content =
+    email.body.cut_text("filename=\"{file_name}\"\n").1 else panic("{file_name} isn't attached")
+  content.replace("\n", "\r\n")
+}
+
+test "the matches are emailed once, to their researcher alone" with scenarios {
+  with_server(() => {
+    (ann, _) = (sign_up("ann"), sign_up("bo"))
+    since = checkpoint()
+    expect submit(ann, "gel").text_at("email") == "pending"
+    expect delivered(ann, "gel") == "sent"
+    expect consistently(1m, () => since.outgoing_calls("MAIL").size == 1)
+
+    [email] = since.outgoing_calls("MAIL ann@example.com") else panic("it went to someone else")
+    expect email.header("subject") == "Digest gel: 1 match"
+    expect email.contains("Tolerance: 10 ppm") and email.contains("Peptides: 5")
+    expect attachment(email, "gel.csv") == search.header + albumin_row
+    expect not since.was_logged("LVNELTEFAK")
+  })
+}
+
+test "a digest that matches nothing, or fails, is emailed too" with scenarios {
+  with_settings(["MAX_RESULTS_BYTES=1000"], () => {
+    ann = sign_up("ann")
+    since = checkpoint()
+    expect submit(ann, "blank", Form { masses: "500" }).status() == 201
+    expect delivered(ann, "blank") == "sent"
+    expect submit(ann, "wide", Form { masses: "1162.62\n".repeat(100) }).status() == 201
+    expect delivered(ann, "wide") == "sent"
+
+    [blank, wide] = since.outgoing_calls("MAIL ann@example.com") else panic("there weren't two")
+    expect blank.header("subject") == "Digest blank: 0 matches"
+    expect attachment(blank, "blank.csv") == search.header
+    expect wide.header("subject") == "Digest wide failed" and wide.contains("too many matches")
+  })
+}
+
+const small_emails = "MAX_ATTACHMENT_BYTES=30000"
+
+test "large results are split over several emails, and no match is left out" with scenarios {
+  with_settings([small_emails], () => {
+    ann = sign_up("ann")
+    since = checkpoint()
+    expect submit(ann, "gel", Form { masses: "1162.62\n".repeat(1_000) }).status() == 201
+    expect delivered(ann, "gel") == "sent"
+
+    var joined = Text(search.header)
+    for at, email in since.outgoing_calls("MAIL ann@example.com") {
+      expect email.header("subject") == "Digest gel: 1,000 matches (part {at + 1} of 3)"
+      part = attachment(email, "gel-part{at + 1}.csv")
+      expect part.size <= 30_000
+      joined.add(part.strip_prefix(search.header) else panic("each part has the header"))
+    }
+
+    expect joined.lines().size == 1_001 and joined == ann.get("/digests/gel/matches").body
+  })
+}
+
+test "an email waits out the relay's outage, for up to three days" with scenarios {
+  set_time_limit(2m)
+  (outage, expected) = each((3h, "sent"), (day * 4, "undeliverable"))
+  with_server(() => {
+    ann = sign_up("ann")
+    set_peer("smtp", :down)
+    expect submit(ann, "gel").status() == 201
+    expect finished(ann, "gel").text_at("email") == "pending"
+    wait(outage)
+    set_peer("smtp", :ok)
+    expect delivered(ann, "gel") == expected
+    expect ann.get("/digests/gel/matches").status() == 200
+  })
+}
+
+test "an email that the relay refuses is shown as undeliverable" with scenarios {
+  with_server(() => {
+    ann = sign_up("ann")
+    set_peer("smtp", :status(550))
+    expect submit(ann, "gel").status() == 201
+    expect delivered(ann, "gel") == "undeliverable"
+  })
+}
+
+// This runs many times, with a crash, a power loss, a disk fault or a lost call at each step.
+test "whatever fails, an accepted digest is emailed whole, and any copy has the same id"
+    with scenarios {
+  set_time_limit(10m)
+  with_settings([small_emails], () => {
+    ann = sign_up("ann")
+    form = Form { masses: "1162.62\n".repeat(500) }
+    since = checkpoint()
+    reply = simulate(() => {
+      first_try = submit(ann, "gel", form)
+      wait(2s)  // The server digests it, and sends both emails.
+      first_try
+    })
+
+    // A client that wasn't told that it was accepted sends it again.
+    if reply.end is not :status(201) { expect submit(ann, "gel", form).status() is 200 | 201 }
+    expect delivered(ann, "gel") == "sent"
+
+    var rows = 0, ids = Set<Text>()
+    for number in 1..=2 {
+      copies = since.outgoing_calls("MAIL ann@example.com")
+        .filter(email => email.contains("part {number} of 2"))
+      first = copies.first() else panic("part {number} never came")
+      expect copies.all(email => email.body == first.body)
+      for email in copies { ids.add(email.header("message-id")) }
+      rows += attachment(first, "gel-part{number}.csv").lines().size - 1
+    }
+
+    expect rows == 500 and ids.size == 2
+  })
+}
