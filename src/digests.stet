@@ -18,6 +18,9 @@ pub fn add_routes(edit router: http.Router<Text>) {
   router.read("GET /digests", list)
   router.read("GET /digests/:name", show)
   router.stream("GET /digests/:name/matches", download_matches)
+  router.stream("GET /digests/:name/sequences", download_sequences)
+  router.stream("GET /digests/:name/masses", download_masses)
+  router.write("DELETE /digests/:name", delete)
   router.with(http.Options { max_body: uploads.max_bytes, time_limit: 5m }, group => {
     group.write("PUT /digests/:name", create)
   })
@@ -92,6 +95,26 @@ fn download_matches(caller: SignedIn<Text>, edit out: http.Stream, request: Requ
     "{name}.csv",
     edit out,
   )
+}
+
+fn download_sequences(caller: SignedIn<Text>, edit out: http.Stream, request: Request, name: Str) {
+  file = own_digest(caller, request, name).sequences
+  attachments.send(request, database.upload_folder(), file, "text/plain", "{name}.fasta", edit out)
+}
+
+fn download_masses(caller: SignedIn<Text>, edit out: http.Stream, request: Request, name: Str) {
+  file = own_digest(caller, request, name).masses
+  attachments.send(request, database.upload_folder(), file, "text/plain", "{name}.txt", edit out)
+}
+
+// Its files go with it, and a job that's waiting for it does nothing.
+fn delete(caller: SignedIn<Text>, request: Request, name: Str) -> Response {
+  database.write(request, caller, (state, tx) => {
+    viewer = access.writer_for(tx)
+    _ = error.found(access.find_digest(state, viewer, name))
+    state.digests.remove(viewer.key(name))
+    http.empty(204)
+  })
 }
 
 // The researcher names the digest, so that a client that got no reply can safely send it again.

@@ -1,6 +1,11 @@
 import tasks
-import server/scenarios { anonymous, kill, start }
-import ./scenes { Form, put_parts, sign_up, submit, with_server }
+import server/scenarios {
+  anonymous, becomes_true, checkpoint, consistently, count_files_containing, kill, set_peer, start,
+  wait,
+}
+import ./scenes {
+  Form, put_parts, sign_up, submit, with_server, with_settings, delivered, finished,
+}
 
 test "a digest is saved with its settings, for its researcher alone" with scenarios {
   with_server(() => {
@@ -71,5 +76,62 @@ test "a bad upload is refused, with the field at fault" with scenarios {
 
     for name in ["a%20b", "a%0Ab", "n".repeat(81)] { expect submit(ann, name).status() == 400 }
     expect ann.get("/digests").int_at("digests.size") == 0
+  })
+}
+
+test "a digest keeps its files as they were uploaded" with scenarios {
+  with_server(() => {
+    (ann, bo, form) = (sign_up("ann"), sign_up("bo"), Form {})
+    expect submit(ann, "gel", form).status() == 201
+    expect ann.get("/digests/gel/sequences").body == form.sequences
+    expect ann.get("/digests/gel/masses").body == form.masses
+    for path in ["sequences", "masses"] { expect bo.get("/digests/gel/{path}").status() == 404 }
+    expect bo.delete("/digests/gel").status() == 404
+  })
+}
+
+test "deleting a digest frees its room" with scenarios {
+  with_settings(["QUOTA_BYTES=5000"], () => {
+    ann = sign_up("ann")
+    form = Form { sequences: ">p\n{"A".repeat(3_000)}" }
+    expect submit(ann, "first", form).status() == 201
+    expect submit(ann, "first", form).status() == 200  // A repeat takes no room.
+    expect submit(ann, "second", form).status() == 403
+    expect ann.delete("/digests/first").status() == 204
+    expect ann.get("/digests/first").status() == 404
+    expect submit(ann, "second", form).status() == 201
+  })
+}
+
+test "deleting a digest or an account erases the files, and cancels the email" with scenarios {
+  path = each("/digests/gel", "/me")
+  with_server(() => {
+    ann = sign_up("ann")
+    set_peer("smtp", :down)
+    expect submit(ann, "gel").status() == 201
+    _ = finished(ann, "gel")
+    expect count_files_containing("LVNELTEFAK") == 2
+
+    since = checkpoint()
+    expect ann.delete(path).status() == 204
+    set_peer("smtp", :ok)
+    expect becomes_true(1m, () => count_files_containing("LVNELTEFAK") == 0)
+    expect consistently(2m, () => since.outgoing_calls("MAIL").is_empty())
+  })
+}
+
+test "a digest never gets the results of a deleted one that had its name" with scenarios {
+  with_server(() => {
+    ann = sign_up("ann")
+    since = checkpoint()
+    simulate(only: [], () => {
+      expect submit(ann, "gel").status() == 201
+      expect ann.delete("/digests/gel").status() == 204
+      expect submit(ann, "gel", Form { masses: "500" }).status() == 201
+      expect delivered(ann, "gel") == "sent"
+    })
+
+    expect ann.get("/digests/gel/matches").body == search.header
+    expect since.outgoing_calls("MAIL").count(email => email.contains("gel: 0 matches")) == 1
   })
 }

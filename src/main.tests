@@ -2,6 +2,7 @@
 import server/access_test { Customer }
 import server/request_search
 import server/scenarios { anonymous }
+import server/two_worlds
 import ./scenes { Form, log_in, sign_up, submit, with_server }
 
 test "a new researcher has no digests, and a stranger can't list any" with scenarios {
@@ -26,4 +27,12 @@ test "each route keeps researchers apart" with scenarios {
 
 test "no sequence of requests breaks a rule" (seed: request_search.Seed) with scenarios {
   request_search.run(with_server, seed, set_up_researcher)
+}
+
+// Ann submits her digest in only one of two worlds, and the others then try every route in both.
+test "nobody else can tell that Ann has a digest" with scenarios {
+  two_worlds.run(with_server, worlds => {
+    (ann, bo) = (set_up_researcher("ann").people[0], set_up_researcher("bo").people[0])
+    _ = worlds.secretly(owner: ann, outsiders: [bo, anonymous()], () => submit(ann, "secret"))
+  })
 }

@@ -1,5 +1,6 @@
 // These tests break each rule in `State.rules` on purpose. The routes never do, so nothing else
 // would notice if a rule were weakened or removed.
+import ./access
 
 fn new_digest() -> Digest {
   Digest {
@@ -39,6 +40,16 @@ test "a digest belongs to the researcher who submitted it" {
 test "a researcher has at most 10,000 digests" {
   expect is_allowed("ann", state => for i in 1..10_000 { add_digest(edit state, "ann", "{i}") })
   expect not is_allowed("ann", state => for i in 0..10_000 { add_digest(edit state, "ann", "{i}") })
+}
+
+test "a job's ticket isn't good for a later digest of the same name" {
+  var state = State {}
+  add_digest(edit state, "ann", "gel")
+  viewer = access.writer_for(saved_state.fake_tx("ann", Moment.epoch()))
+  ticket = viewer.ticket("gel", new_digest())
+  expect access.digest_for(state, ticket) is not none
+  state.digests.put(("ann", "gel"), Private("ann", Digest { ..new_digest(), id: "2" }))
+  expect access.digest_for(state, ticket) is none
 }
 
 test "a removed researcher's digests are deleted, and nobody else's are" {
