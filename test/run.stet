@@ -3,13 +3,12 @@
 import exec
 import io
 import json { Json }
+import multipart
 import settings
 import tasks
 import web
 
 data Joined is Json { token: Text }
-data Summary is Json { name: Text }
-data Listing is Json { digests: List<Summary> }
 
 // Starts the server, and waits until it says that it's ready. Its emails go to server.log.
 fn start() -> exec.Child {
@@ -51,15 +50,46 @@ fn sign_up(url: Url) -> web.Client {
   api
 }
 
+// Nearly the largest upload: 50 MB, with the most masses and the most missed cleavages. Each
+// protein has one peptide that matches, and it matches two of the masses.
+const proteins = 48_000
+
+fn largest_form() -> multipart.EncodedForm {
+  sequences = ">protein\nMRLVNELTEFAK{"ACDEFGHILMNPQSTVWYAAAAAAR".repeat(40)}\n".repeat(proteins)
+  var masses = "1162.62\n1162.63\n"
+  for i in 2..100_000 {
+    masses.add("{1_200 + i / 1_000}.{(i % 1_000).zero_pad(3)}\n")
+  }
+
+  multipart.encode([
+    :file("sequences", "proteins.fasta", "text/plain", sequences),
+    :file("masses", "masses.txt", "text/plain", masses),
+    :field("missed_cleavages", "9"),
+    :field("tolerance_ppm", "10"),
+  ])
+}
+
 fn main() {
   url = settings.url("URL") else panic("URL isn't set")
   var server = start()
   api = sign_up(url)
+  form = largest_form()
+  _ = api.request("/digests/large", web.Request {
+    method: "PUT",
+    body: :bytes(form.content_type, form.body),
+    timeout: 2m,
+  })
 
-  // The account is really on the disk.
+  // The digest and its files are really on the disk.
   _ = exec.stop(server, :kill, 0s)
   server = start()
-  if not api.get_json<Listing>("/digests").digests.is_empty() { panic("a digest appeared") }
+  _ = await_log("Digest large: 96,000 matches")
+  matches = api.request("/digests/large/matches", web.Request {})
+  rows = matches.text().lines()
+  last_row = "protein,{proteins},3,12,LVNELTEFAK,0,1162623389,2,1162630000,6611,5.686"
+  if rows.size != 1 + 2 * proteins or rows.last() != some(last_row) {
+    panic("the matches are wrong")
+  }
 
   if exec.stop(server, :term, 10s) is not :exited(0) { panic("the server didn't stop cleanly") }
 }
