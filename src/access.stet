@@ -4,7 +4,7 @@ import json { Json }
 import server/http
 import server/private_rows { Private, Reader }
 import server/saved_state { Tx }
-import ./state { Digest, State }
+import ./state { Chunk, ChunkKey, Digest, State }
 
 // Who is asking. The field is private, so that a handler can't read a row itself.
 pub check Viewer { reader: Reader }
@@ -48,11 +48,25 @@ pub fn Viewer.ticket(self, name: Str, digest: Digest) -> Ticket {
 
 pub fn Ticket.key(self) -> (Text, Text) { (@researcher, @name) }
 
+pub fn Ticket.chunk_key(self, kind: Str, number: Int) -> ChunkKey {
+  (@researcher, @name, kind, number)
+}
+
+fn Ticket.viewer(self) -> Viewer {
+  claim result.reader.owner == @researcher
+
+  Viewer { reader: private_rows.read_as(@researcher) }
+}
+
 // Returns none if the digest has been deleted, even if another now has its name.
 pub fn digest_for(state: State, ticket: Ticket) -> Digest? {
   claim if result is some(digest) { digest.id == ticket.id }
 
-  viewer = Viewer { reader: private_rows.read_as(ticket.researcher) }
-  digest = try find_digest(state, viewer, ticket.name)
+  digest = try find_digest(state, ticket.viewer(), ticket.name)
   if digest.id == ticket.id { digest } else { none }
+}
+
+pub fn chunk_for(state: State, ticket: Ticket, kind: Str, number: Int) -> Chunk? {
+  stored = try state.chunks.get(ticket.chunk_key(kind, number))
+  stored.read(ticket.viewer().reader)
 }

@@ -27,7 +27,9 @@ pub fn add_routes(edit router: http.Router<Text>) {
   })
 
   router.background(() => email_codes.send_codes(database, mail_code))
-  members.on_removed(edit router, database, State.remove_member)
+  database.background(edit router, operator => {
+    members.clean_up_removed(operator, database, State.remove_member)
+  })
 }
 
 data CodeRequest is Json { email: Text }

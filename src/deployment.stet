@@ -17,7 +17,8 @@ pub fn read() -> Deployment {
     // The least has room for the longest row. The default is under 10 MB once it's in base64.
     max_attachment_bytes: settings.int("MAX_ATTACHMENT_BYTES", 30_000, 1_000_000_000)
       else 7_000_000,
-    max_results_bytes: settings.int("MAX_RESULTS_BYTES", 1_000, 1_000_000_000) else 100_000_000,
+    // Their working copy is saved in one change, which can be at most 64 MiB.
+    max_results_bytes: settings.int("MAX_RESULTS_BYTES", 1_000, 60_000_000) else 60_000_000,
     quota_bytes: settings.int("QUOTA_BYTES", 1_000, 1 << 50) else 1_000_000_000,
   }
 }

@@ -10,14 +10,16 @@ import server/jobs
 import server/private_rows { Private }
 import server/rules
 import server/saved_state { Operator, Tx }
+import server/store
 import ./access { Ticket }
+import ./copies
 import ./deployment
-import ./files
 import ./mailing
 import ./mass_list
 import ./parts
 import ./search
 import ./state { Digest, Failure, Outcome, Report, State, database }
+import ./uploads { Upload }
 
 data Line {}
 
@@ -43,7 +45,9 @@ pub fn add_workers(edit router: http.Router<Text>) {
 }
 
 // Call this in the change that saves the digest.
-pub fn join_line(edit tx: Tx, ticket: Ticket) {
+pub fn join_line(edit state: State, edit tx: Tx, ticket: Ticket, upload: Upload) {
+  copies.save(edit state, ticket, :sequences, upload.sequences)
+  copies.save(edit state, ticket, :masses, upload.masses)
   researcher = tx.members.get(ticket.researcher) else panic("whoever submits a digest is a member")
   Line {}.add(edit tx, lab_of(researcher.name), ticket)
 }
@@ -59,12 +63,22 @@ fn waiting_digest(state: State, ticket: Ticket) -> Digest? {
   if digest.outcome is none { digest } else { none }
 }
 
+data Inputs { sequences: List<u8>, masses: List<u8>, settings: search.Settings }
+
+fn inputs_for(state: State, ticket: Ticket) -> Inputs? {
+  digest = try waiting_digest(state, ticket)
+  Inputs {
+    sequences: copies.read(state, ticket, :sequences, 0, digest.sequences.blob.size),
+    masses: copies.read(state, ticket, :masses, 0, digest.masses.blob.size),
+    settings: digest.settings,
+  }
+}
+
 fn work_on(ticket: Ticket, operator: Operator) {
-  digest = waiting_digest(database.state(), ticket) else return
-  (sequences, masses) = (files.read(digest.sequences), files.read(digest.masses))
+  inputs = store.read_state(database.state(), state => inputs_for(state, ticket)) else return
   max_bytes = deployment.get().max_results_bytes
   computed = cores.compute(
-    () => search.run(sequences, mass_list.read(masses), digest.settings, max_bytes)
+    () => search.run(inputs.sequences, mass_list.read(inputs.masses), inputs.settings, max_bytes)
   ) catch search.TooManyMatches(_) {
     return save_failure(ticket, operator, :too_many_matches)
   }
@@ -90,21 +104,32 @@ fn save_results(ticket: Ticket, operator: Operator, results: search.Results) {
     database,
     (state, tx, file) => {
       report = Report { file, counts: results.counts, parts: row_parts }
-      finish(edit state, edit tx, ticket, operator, :done(report))
+      if finish(edit state, edit tx, ticket, operator, :done(report)) {
+        copies.save(edit state, ticket, :matches, results.csv)
+      }
     },
   )
 }
 
 fn save_failure(ticket: Ticket, operator: Operator, failure: Failure) {
   database.change(rules.no_caller(), (state, tx) => {
-    finish(edit state, edit tx, ticket, operator, :failed(failure))
+    _ = finish(edit state, edit tx, ticket, operator, :failed(failure))
   })
 }
 
-fn finish(edit state: State, edit tx: Tx, ticket: Ticket, operator: Operator, outcome: Outcome) {
-  var digest = waiting_digest(state, ticket) else return
+// Returns false, and changes nothing, if the digest is no longer waiting.
+fn finish(
+  edit state: State,
+  edit tx: Tx,
+  ticket: Ticket,
+  operator: Operator,
+  outcome: Outcome,
+) -> Bool {
+  var digest = waiting_digest(state, ticket) else return false
   digest.outcome = outcome
   tx.act_for(operator, ticket.researcher)
   state.digests.put(ticket.key(), Private(ticket.researcher, digest))
+  copies.remove_all(edit state, ticket)
   mailing.queue_email(edit tx, ticket)
+  true
 }

@@ -8,6 +8,7 @@ import server/private_rows { Private }
 import server/rules
 import server/verbs { Verbs }
 import ./access
+import ./copies
 import ./digesting
 import ./matching { Tolerance }
 import ./search
@@ -20,9 +21,14 @@ pub fn add_routes(edit router: http.Router<Text>) {
   router.stream("GET /digests/:name/matches", download_matches)
   router.stream("GET /digests/:name/sequences", download_sequences)
   router.stream("GET /digests/:name/masses", download_masses)
-  router.write("DELETE /digests/:name", delete)
-  router.with(http.Options { max_body: uploads.max_bytes, time_limit: 5m }, group => {
-    group.write("PUT /digests/:name", create)
+
+  // Saving or removing the largest working copy takes more than the usual CPU time.
+  router.with(http.Options { cpu: 10s, time_limit: 5m }, slow => {
+    slow.with(
+      http.Options { max_body: uploads.max_bytes },
+      it => it.write("PUT /digests/:name", create),
+    )
+    slow.write("DELETE /digests/:name", delete)
   })
 }
 
@@ -111,7 +117,8 @@ fn download_masses(caller: SignedIn<Text>, edit out: http.Stream, request: Reque
 fn delete(caller: SignedIn<Text>, request: Request, name: Str) -> Response {
   database.write(request, caller, (state, tx) => {
     viewer = access.writer_for(tx)
-    _ = error.found(access.find_digest(state, viewer, name))
+    digest = error.found(access.find_digest(state, viewer, name))
+    copies.remove_all(edit state, viewer.ticket(name, digest))
     state.digests.remove(viewer.key(name))
     http.empty(204)
   })
@@ -147,7 +154,7 @@ fn create(caller: SignedIn<Text>, request: Request, name: Str, form: multipart.F
       }
 
       state.digests.insert(viewer.key(name), Private(tx.user_id, digest))
-      digesting.join_line(edit tx, viewer.ticket(name, digest))
+      digesting.join_line(edit state, edit tx, viewer.ticket(name, digest), upload)
       Created(summary(name, digest)).respond()
     },
   )

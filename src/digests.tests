@@ -1,7 +1,7 @@
 import tasks
 import server/scenarios {
-  anonymous, becomes_true, checkpoint, consistently, count_files_containing, kill, set_peer, start,
-  wait,
+  anonymous, becomes_true, checkpoint, consistently, count_files_containing, day, kill, set_peer,
+  start, wait,
 }
 import ./scenes {
   Form, put_parts, sign_up, submit, with_server, with_settings, delivered, finished,
@@ -110,13 +110,26 @@ test "deleting a digest or an account erases the files, and cancels the email" w
     set_peer("smtp", :down)
     expect submit(ann, "gel").status() == 201
     _ = finished(ann, "gel")
-    expect count_files_containing("LVNELTEFAK") == 2
+    expect count_files_containing("LVNELTEFAK") == 3  // the upload, the matches and the store
 
     since = checkpoint()
     expect ann.delete(path).status() == 204
     set_peer("smtp", :ok)
-    expect becomes_true(1m, () => count_files_containing("LVNELTEFAK") == 0)
+    expect becomes_true(1m, () => count_files_containing("LVNELTEFAK") <= 1)
     expect consistently(2m, () => since.outgoing_calls("MAIL").is_empty())
+
+    wait(day)  // The store takes up to this long to erase the working copies.
+    expect count_files_containing("LVNELTEFAK") == 0
+  })
+}
+
+test "the working copies don't outlast the email" with scenarios {
+  with_server(() => {
+    ann = sign_up("ann")
+    expect submit(ann, "gel").status() == 201
+    expect delivered(ann, "gel") == "sent"
+    wait(day)
+    expect count_files_containing("LVNELTEFAK") == 2  // the upload and the matches
   })
 }
 

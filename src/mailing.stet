@@ -6,8 +6,9 @@ import server/jobs
 import server/mail
 import server/private_rows { Private }
 import server/saved_state { Operator, Tx }
+import server/store
 import ./access { Ticket }
-import ./files
+import ./copies
 import ./outbox { Message }
 import ./search
 import ./state { Digest, Failure, Report, State, database }
@@ -52,14 +53,11 @@ fn undeliverable(reason: error.Error) -> Answer {
 }
 
 fn send_next(ticket: Ticket, key: Str) -> Answer {
-  digest = access.digest_for(database.state(), ticket) else return :no_longer_wanted
+  message = store.read_state(database.state(), state => next_message(state, ticket))
+    else return :no_longer_wanted
   researcher = database.members().get(ticket.researcher) else return :no_longer_wanted
   address = smtp.Address.parse_international(researcher.name)
     else panic("a researcher's name is an email address")
-  message = match (digest.outcome else panic("an email is queued with the outcome")) {
-    :done(report) => results_message(ticket.name, digest, report)
-    :failed(failure) => failure_message(ticket.name, failure)
-  }
 
   verdict = outbox.try_send(address, key, message)
   if verdict is :give_up(reason, _) { return undeliverable(reason) }
@@ -83,13 +81,25 @@ fn record(edit state: State, edit tx: Tx, ticket: Ticket, operator: Operator, an
   }
 
   tx.act_for(operator, ticket.researcher)
+  if digest.delivery is not :pending { copies.remove_all(edit state, ticket) }
   state.digests.put(ticket.key(), Private(ticket.researcher, digest))
 }
 
+// Returns none if the digest has been deleted.
+fn next_message(state: State, ticket: Ticket) -> Message? {
+  digest = try access.digest_for(state, ticket)
+  match (digest.outcome else panic("an email is queued with the outcome")) {
+    :done(report) => {
+      part = report.parts[digest.emails_sent]
+      rows = copies.read(state, ticket, :matches, part.start, part.end)
+      results_message(ticket.name, digest, report, rows)
+    }
+    :failed(failure) => failure_message(ticket.name, failure)
+  }
+}
+
 // Each part begins with the header, so that it can be opened alone.
-fn results_message(name: Str, digest: Digest, report: Report) -> Message {
-  part = report.parts[digest.emails_sent]
-  rows = files.read_part(report.file, part.start, part.end)
+fn results_message(name: Str, digest: Digest, report: Report, rows: [u8]) -> Message {
   (number, total) = (digest.emails_sent + 1, report.parts.size)
   (label, suffix) = if total == 1 {
     ("", "")

@@ -11,6 +11,7 @@ import server/mail
 import server/members
 import server/private_rows
 import server/saved_state
+import server/saved_state_disk
 import ./access
 import ./accounts
 import ./deployment
@@ -25,7 +26,7 @@ import ./state { database }
 claim never uses private_rows.read_as except [
   access.viewer_for,
   access.writer_for,
-  access.digest_for,
+  access.Ticket.viewer,
 ]
 
 fn add_routes(edit router: http.Router<Text>) {
@@ -56,7 +57,8 @@ fn main() {
     files: attachments.Options { max_bytes_per_owner: chosen.quota_bytes },
   }
 
-  with saved_state.Store = database.open(store_options), settings.Given = settings.give(chosen) {
+  with saved_state.Store = saved_state_disk.open(database, store_options),
+      settings.Given = settings.give(chosen) {
     cores.each(config.core_count(port), _ => {
       with mail.Transport = outbox.relay() {
         http.serve(

@@ -27,16 +27,28 @@ pub type Delivery = pending | sent | undeliverable
 // `file` lists the matches, as CSV. Each of its `parts` goes in one email.
 pub data Report { file: File, counts: search.Counts, parts: List<Part> }
 
+// A piece of a file's working copy (see copies.stet). Its key is its digest's, then the kind of
+// file, and then its number.
+pub data Chunk { bytes: List<u8> }
+pub type ChunkKey = (Text, Text, Text, Int)
+
 // A digest's key is its researcher's id, and the name that they gave it.
-pub type State { pub digests: store.Table<(Text, Text), Private<Digest>> = store.Table() }
+pub type State {
+  pub digests: store.Table<(Text, Text), Private<Digest>> = store.Table(),
+  pub chunks: store.Table<ChunkKey, Private<Chunk>, store.OnDisk> = store.Table(),
+}
+
 pub State is store.Tables
 
 pub const database = saved_state.Database<State>.new()
 
-// Deletes the digests of a researcher who has left. The library calls it as that researcher.
-pub fn State.remove_member(edit self, edit tx: Tx, _member_id: Str) {
-  State { digests: _ } = self  // A new table won't compile until it's listed here.
-  _ = @digests.remove_range(:under(tx.user_id))
+// Deletes a batch of the rows of a researcher who has left, and returns whether to go on. The
+// library calls it as that researcher. Digests go first, since a job expects its digest's copies to
+// be there.
+pub fn State.remove_member(edit self, edit tx: Tx, _member_id: Str) -> Bool {
+  State { digests: _, chunks: _ } = self  // A new table won't compile until it's listed here.
+  not @digests.remove_range(:under(tx.user_id), limit: 1_000).is_empty()
+    or not @chunks.remove_range(:under(tx.user_id), limit: 200).is_empty()
 }
 
 pub State is saved_state.Stored {
@@ -45,7 +57,7 @@ pub State is saved_state.Stored {
   keeps_files = true
 
   fn rules(before: State, after: State, edit tx: Tx) {
-    State { digests } = after  // A new table won't compile until it's listed here.
+    State { digests, chunks } = after  // A new table won't compile until it's listed here.
 
     only_own = digests.all_changes(before.digests, ((owner, _), _, _) => owner == tx.user_id)
     tx.guard_rule("a researcher can change only their own digests", only_own)
@@ -53,6 +65,12 @@ pub State is saved_state.Stored {
     // A digest's owner decides who can read it.
     true_owner = digests.all_new_values(before.digests, row => row.owner, id => id == tx.user_id)
     tx.guard_rule("a digest belongs to the researcher who submitted it", true_owner)
+
+    own_chunks = chunks.all_changes(before.chunks, ((owner, _, _, _), _, new) => {
+      owner == tx.user_id and (new?.owner else owner) == owner
+    })
+
+    tx.guard_rule("a researcher can change only their own working copies", own_chunks)
 
     count = digests.count_under(tx.user_id)
     tx.guard_rule(

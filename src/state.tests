@@ -37,6 +37,13 @@ test "a digest belongs to the researcher who submitted it" {
   expect not is_allowed("bo", state => state.digests.insert(("bo", "gel"), digest))
 }
 
+test "a researcher can change only their own working copies" {
+  key = ("ann", "gel", "masses", 0)
+  expect is_allowed("ann", state => state.chunks.put(key, Private("ann", Chunk { bytes: [] })))
+  expect not is_allowed("bo", state => state.chunks.put(key, Private("ann", Chunk { bytes: [] })))
+  expect not is_allowed("ann", state => state.chunks.put(key, Private("bo", Chunk { bytes: [] })))
+}
+
 test "a researcher has at most 10,000 digests" {
   expect is_allowed("ann", state => for i in 1..10_000 { add_digest(edit state, "ann", "{i}") })
   expect not is_allowed("ann", state => for i in 0..10_000 { add_digest(edit state, "ann", "{i}") })
@@ -54,7 +61,14 @@ test "a job's ticket isn't good for a later digest of the same name" {
 
 test "a removed researcher's digests are deleted, and nobody else's are" {
   var state = State {}, tx = saved_state.fake_tx("ann", Moment.epoch())
-  for owner in ["ann", "bo"] { add_digest(edit state, owner, "gel") }
-  state.remove_member(edit tx, "ann")
+  for owner in ["ann", "bo"] {
+    add_digest(edit state, owner, "gel")
+    for number in 0..500 {
+      state.chunks.put((owner, "gel", "masses", number), Private(owner, Chunk { bytes: [] }))
+    }
+  }
+
+  while state.remove_member(edit tx, "ann") {}
+  expect state.chunks.size() == 500 and state.chunks.count_under("bo") == 500
   expect state.digests.size() == 1 and state.digests.has(("bo", "gel"))
 }
