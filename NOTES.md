@@ -7,10 +7,11 @@
   first, and a peptide with an alkylated cysteine won't match.
 - **What do B, X and Z weigh?** Each stands for residues of different masses, so a peptide that has
   one has no mass and matches nothing. The rest of its protein is still searched.
-- **What is a lab?** The domain of a researcher's email address, which nobody can just make up to
-  get more turns. Labs that share a domain share their turns.
+- **What is a lab?** The domain of a researcher's email address, so that more accounts don't bring
+  more turns. Labs that share a domain share their turns.
 - **What if the results don't fit in an email?** They're split over several. Past a limit on their
   total size the digest fails and says so, since a shortened list would pass for a whole one.
+- **Who may use it?** Anyone who shows that an email address is theirs. There's no password reset.
 
 ## Rules that must always hold
 1. My protein is cut after every K or R that isn't followed by P, and nowhere else. With no missed
@@ -22,3 +23,27 @@
 5. Once my upload is accepted, I'm emailed how it came out, even if the server restarts.
 6. Nobody else sees my sequences or my results, and they're only mailed to my own address.
 7. Another lab's backlog doesn't keep my digest waiting until all of it is done.
+
+## Other rules
+- Two digests run at once, and at most one of them is any one lab's. Small uploads wait in the same
+  line as large ones.
+- An upload with a mistake is refused at once, with the field and the line at fault.
+- In a FASTA file, a protein's name is its header's first word, of up to 1,000 bytes. Case, spaces,
+  blank lines, lines that begin with `;` and a final `*` are ignored. A protein with no residues is
+  refused.
+- U and O are selenocysteine and pyrrolysine, and J weighs what I and L do. Trypsin cuts between K or
+  R and an X.
+- In a list of masses, blank lines and lines that begin with `#` are ignored. A mass is over 0 and at
+  most 1,000,000 daltons. One with a digit other than 0 past its sixth decimal is refused, and not
+  rounded.
+- A peptide is listed once for each place that it occurs and each observation that it matches, even
+  if two observations are equal. Rows are in order of protein, position and observed mass.
+- A protein's name that a spreadsheet could run as a formula gets a `'` before it in the results.
+- A digest's name is 1 to 80 ASCII letters, digits, hyphens, underscores and dots.
+- A researcher can keep 10,000 digests, until they delete them or leave. An upload that's over their
+  quota gets 403, and a digest whose results would be over it fails.
+- A digest that fails, or that matches nothing, is emailed too.
+- An email is tried for three days, unless the relay refuses it. It's then undeliverable, any later
+  parts aren't sent, and the results can still be downloaded.
+- An email can arrive twice after a crash. Both copies have the same Message-ID.
+- What a deleted digest held is erased from the server's disk within a day.
