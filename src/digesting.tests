@@ -1,4 +1,4 @@
-import server/scenarios { TestClient, becomes_true, set_disk_fault }
+import server/scenarios { TestClient, becomes_true, kill, set_disk_fault, start }
 import ./scenes { Form, finished, sign_up, submit, with_server, with_settings }
 
 test "a digest is done in the background, and its results can be downloaded" with scenarios {
@@ -11,6 +11,60 @@ test "a digest is done in the background, and its results can be downloaded" wit
       == `{"proteins":1,"peptides":5,"ambiguous_peptides":2,"matches":1}`
     expect ann.get("/digests/gel/matches").body == search.header + scenes.albumin_row
     expect sign_up("bo").get("/digests/gel/matches").status() == 404
+  })
+}
+
+// Trypsin cuts this protein into 11 GKs, and then 11 - m of its peptides have m missed cleavages.
+// The masses are those peptides' own, and then that of GK with errors of 4.5 ppm, a little more,
+// and 10%.
+fn gk_form(missed_cleavages: Int, tolerance_ppm: Str) -> Form {
+  var masses = ""
+  for count in 1..=11 {
+    mass = count * 185_116_427 + 18_010_565
+    masses.add("{mass / 1_000_000}.{(mass % 1_000_000).zero_pad(6)}\n")
+  }
+
+  Form {
+    sequences: ">p\n{"GK".repeat(11)}",
+    masses: masses + "203.127906\n203.127907\n223.439691\n",
+    missed_cleavages: "{missed_cleavages}",
+    tolerance_ppm,
+  }
+}
+
+test "each digest is searched with its own settings, even after a restart" with scenarios {
+  // Each has the researcher's two settings, and the peptides and the matches that they give.
+  cases = [
+    (0, "0", 11, 11),
+    (0, "4.499", 11, 11),
+    (0, "4.5", 11, 22),
+    (0, "99999.999", 11, 33),
+    (0, "100000", 11, 44),
+    (1, "0", 21, 21),
+    (2, "4.5", 30, 41),
+    (9, "10", 65, 87),
+  ]
+
+  with_server(() => {
+    researchers = [sign_up("ann"), sign_up("bo")]
+    set_disk_fault(:slow(1s))  // They're all in the line at once.
+    tasks.each_index(cases.size, at => {
+      form = gk_form(cases[at].0, cases[at].1)
+      expect submit(researchers[at % 2], "gel{at / 2}", form).status() == 201
+    })
+
+    expect researchers.sum(client => count_waiting(client)) >= 4
+    kill()
+    set_disk_fault(:ok)
+    start([])
+
+    for at, (_, _, peptides, matches) in cases {
+      (client, name) = (researchers[at % 2], "gel{at / 2}")
+      reply = finished(client, name)
+      expect reply.int_at("counts.peptides") == peptides
+      expect reply.int_at("counts.matches") == matches
+      expect client.get("/digests/{name}/matches").body.lines().size == 1 + matches
+    }
   })
 }
 
