@@ -1,4 +1,6 @@
-import server/scenarios { TestClient, becomes_true, kill, set_disk_fault, start }
+import server/scenarios {
+  TestClient, becomes_true, count_files_containing, kill, set_disk_fault, start, wait,
+}
 import ./scenes { Form, finished, sign_up, submit, with_server, with_settings }
 
 test "a digest is done in the background, and its results can be downloaded" with scenarios {
@@ -107,6 +109,55 @@ test "two labs' backlogs don't hold up a third lab, however many researchers the
     _ = finished(ann, "gel")
     expect busy.sum(client => count_waiting(client)) >= ahead - 5
     expect becomes_true(5m, () => busy.all(client => count_waiting(client) == 0))
+  })
+}
+
+// Submits two digests for each researcher at once, and returns the most that are ever seen running
+// together, in all and for one lab. A digest is seen running while its results are in their own
+// file, and not yet in the store.
+fn most_running(researchers: [(Str, Str)]) -> (Int, Int) {
+  clients = researchers.map(((name, lab)) => sign_up(name, lab))
+  (count, digests) = (researchers.size, 2 * researchers.size)
+  var in_all = 0, for_one_lab = 0
+  set_disk_fault(:slow(200ms))
+  tasks.all(
+    () => loop {
+      files = List.filled_by(digests, i => count_files_containing("protein{i},1,1,10,"))
+      if files.all(it => it >= 2) { break }
+
+      var labs = List<Str>()
+      for i, found in files {
+        if found == 1 { labs.push(researchers[i % count].1) }
+      }
+
+      in_all = max(in_all, labs.size)
+      for lab in labs { for_one_lab = max(for_one_lab, labs.count(it => it == lab)) }
+      wait(200ms)
+    },
+    () => tasks.each_index(digests, i => {
+      form = Form { sequences: ">protein{i}\nLVNELTEFAK" }
+      expect submit(clients[i % count], "gel{i}", form).status() == 201
+    }),
+  )
+
+  (in_all, for_one_lab)
+}
+
+test "a lab never has both workers, even if nobody else is waiting" with scenarios {
+  set_time_limit(120s)
+  with_server(() => expect most_running([("ann", "a.example"), ("bo", "a.example")]) == (1, 1))
+}
+
+test "two digests run at once, and they're different labs'" with scenarios {
+  set_time_limit(120s)
+  with_server(() => {
+    researchers = [
+      ("ann", "a.example"),
+      ("bo", "a.example"),
+      ("cy", "b.example"),
+      ("di", "c.example"),
+    ]
+    expect most_running(researchers) == (2, 1)
   })
 }
 
