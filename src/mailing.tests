@@ -1,5 +1,6 @@
 import server/scenarios {
-  OutgoingCall, becomes_true, checkpoint, consistently, day, set_peer, wait,
+  Checkpoint, OutgoingCall, TestClient, becomes_true, checkpoint, consistently, day, kill, set_peer,
+  start, wait,
 }
 import ./scenes {
   Form, albumin_row, delivered, finished, sign_up, submit, with_server, with_settings,
@@ -86,6 +87,61 @@ test "an email that the relay refuses is shown as undeliverable" with scenarios 
     set_peer("smtp", :status(550))
     expect submit(ann, "gel").status() == 201
     expect delivered(ann, "gel") == "undeliverable"
+  })
+}
+
+// Returns the names of the files that have been mailed, in order.
+fn files_mailed(since: Checkpoint) -> List<Text> {
+  since.outgoing_calls("MAIL").map(email => {
+    rest = email.body.cut_text("filename=\"").1 else panic("it has an attachment")
+    Text(rest.cut('"').0)
+  })
+}
+
+const three_parts: List<Text> = ["gel-part1.csv", "gel-part2.csv", "gel-part3.csv"]
+
+// Submits a digest whose results have three parts, and returns once the relay has `count` of them.
+fn mail_some_parts(client: TestClient, count: Int) {
+  since = checkpoint()
+  set_peer("smtp", :slow(5s))
+  expect submit(client, "gel", Form { masses: "1162.62\n".repeat(1_000) }).status() == 201
+  expect becomes_true(5m, () => files_mailed(since).size == count)
+}
+
+test "if the relay refuses a later part, the digest is undeliverable, and not sent" with scenarios {
+  accepted = each(1, 2)
+  with_settings([small_emails], () => {
+    ann = sign_up("ann")
+    since = checkpoint()
+    mail_some_parts(ann, accepted)
+    set_peer("smtp", :status(550))
+    expect delivered(ann, "gel") == "undeliverable"
+
+    // No other part follows, and the results can still be downloaded whole.
+    set_peer("smtp", :ok)
+    wait(15m)
+    expect files_mailed(since) == three_parts[..accepted]
+    expect ann.get("/digests/gel").text_at("email") == "undeliverable"
+    expect ann.get("/digests/gel/matches").body.lines().size == 1_001
+  })
+}
+
+test "if the relay puts off a later part, the digest is pending until it goes" with scenarios {
+  set_time_limit(2m)
+  (outage, parts, expected) = each((1h, 3, "sent"), (day * 4, 1, "undeliverable"))
+  with_settings([small_emails], () => {
+    ann = sign_up("ann")
+    since = checkpoint()
+    mail_some_parts(ann, 1)
+    set_peer("smtp", :status(451))
+    expect consistently(1m, () => ann.get("/digests/gel").text_at("email") == "pending")
+
+    kill()
+    start([])
+    wait(outage)
+    set_peer("smtp", :ok)
+    expect delivered(ann, "gel") == expected
+    expect files_mailed(since) == three_parts[..parts]
   })
 }
 
