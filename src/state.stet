@@ -60,17 +60,22 @@ pub State is saved_state.Stored {
     State { digests, chunks } = after  // A new table won't compile until it's listed here.
 
     only_own = digests.all_changes(before.digests, ((owner, _), _, _) => owner == tx.user_id)
-    tx.guard_rule("a researcher can change only their own digests", only_own)
+    kept_only_own = tx.keeps_rule("a researcher can change only their own digests", only_own)
+    proved require kept_only_own
 
     // A digest's owner decides who can read it.
     true_owner = digests.all_new_values(before.digests, row => row.owner, id => id == tx.user_id)
-    tx.guard_rule("a digest belongs to the researcher who submitted it", true_owner)
+    kept_true_owner =
+      tx.keeps_rule("a digest belongs to the researcher who submitted it", true_owner)
+    proved require kept_true_owner
 
     own_chunks = chunks.all_changes(before.chunks, ((owner, _, _, _), _, new) => {
       owner == tx.user_id and (new?.owner else owner) == owner
     })
 
-    tx.guard_rule("a researcher can change only their own working copies", own_chunks)
+    kept_own_chunks =
+      tx.keeps_rule("a researcher can change only their own working copies", own_chunks)
+    proved require kept_own_chunks
 
     count = digests.count_under(tx.user_id)
     tx.guard_rule(
