@@ -3,6 +3,7 @@ import server/attachments { File }
 import server/private_rows { Private }
 import server/saved_state { Tx }
 import server/store
+import ./access
 import ./parts { Part }
 import ./search
 
@@ -18,6 +19,15 @@ pub data Digest {
   outcome: Outcome? = none,  // It has none while it waits.
   emails_sent: Size = 0,
   delivery: Delivery = :pending,
+}
+
+fn Digest.as_submitted(self) -> Digest {
+  Digest { ..self, outcome: none, emails_sent: 0, delivery: :pending }
+}
+
+// Results take an email for each part, and anything else takes one.
+fn Digest.emails_due(self) -> Size {
+  if @outcome is some(:done(report)) { report.parts.size } else { 1 }
 }
 
 pub type Outcome = done(Report) | failed(Failure)
@@ -51,6 +61,17 @@ pub fn State.remove_member(edit self, edit tx: Tx, _member_id: Str) -> Bool {
     or not @chunks.remove_range(:under(tx.user_id), limit: 200).is_empty()
 }
 
+// Whether `rule` holds of each digest that a change saves, as it was and as it is now. A new one
+// was as it's submitted. A change can only save its own researcher's, so this reads no others.
+fn all_edits(before: State, after: State, tx: Tx, rule: fn(Digest, Digest) -> Bool) -> Bool {
+  viewer = access.writer_for(tx)
+  after.digests.all_changes(before.digests, (_, old_row, new_row) => {
+    now = access.read_digest(viewer, new_row else return true) else return true
+    was = old_row else return rule(now.as_submitted(), now)
+    rule(access.read_digest(viewer, was) else return true, now)
+  })
+}
+
 pub State is saved_state.Stored {
   keeps_members = true
   keeps_jobs = true
@@ -76,6 +97,29 @@ pub State is saved_state.Stored {
     kept_own_chunks =
       tx.keeps_rule("a researcher can change only their own working copies", own_chunks)
     proved require kept_own_chunks
+
+    request_is_fixed =
+      all_edits(before, after, tx, (was, now) => now.as_submitted() == was.as_submitted())
+    kept_request =
+      tx.keeps_rule("a digest keeps the settings and files that it was given", request_is_fixed)
+    proved require kept_request
+
+    outcome_is_fixed =
+      all_edits(before, after, tx, (was, now) => was.outcome is none or now.outcome == was.outcome)
+    kept_outcome = tx.keeps_rule("a digest's outcome is saved only once", outcome_is_fixed)
+    proved require kept_outcome
+
+    no_part_skipped =
+      all_edits(before, after, tx, (was, now) => 0 <= now.emails_sent - was.emails_sent <= 1)
+    kept_order = tx.keeps_rule("a digest's emails are counted one at a time", no_part_skipped)
+    proved require kept_order
+
+    sent_whole = all_edits(before, after, tx, (was, now) => {
+      was.delivery is :sent or now.delivery is not :sent or now.emails_sent >= now.emails_due()
+    })
+
+    kept_sent_whole = tx.keeps_rule("a digest is only sent once all of its emails are", sent_whole)
+    proved require kept_sent_whole
 
     count = digests.count_under(tx.user_id)
     tx.guard_rule(

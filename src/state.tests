@@ -44,6 +44,51 @@ test "a researcher can change only their own working copies" {
   expect not is_allowed("ann", state => state.chunks.put(key, Private("bo", Chunk { bytes: [] })))
 }
 
+// Returns whether the rules let Ann's digest go from `was` to `now`.
+fn may_become(was: Digest?, now: Digest) -> Bool {
+  var before = State {}, tx = saved_state.fake_tx("ann", Moment.epoch())
+  if was is some(digest) { before.digests.put(("ann", "gel"), Private("ann", digest)) }
+  var after = copy before
+  after.digests.put(("ann", "gel"), Private("ann", now))
+  saved_state.run_rules(before, after, edit tx)
+  tx.broken_rule is none
+}
+
+// Its results have three parts.
+fn done_digest(emails_sent: Size = 0, delivery: Delivery = :pending) -> Digest {
+  parts = [0, 10, 20].map(start => Part { start, end: start + 10 })
+  report = Report { file: attachments.fake_file(), counts: search.Counts {}, parts }
+  Digest { ..new_digest(), outcome: :done(report), emails_sent, delivery }
+}
+
+test "a digest keeps the settings that it was given" {
+  settings = each(
+    search.Settings { missed_cleavages: 1, tolerance: 10 },
+    search.Settings { missed_cleavages: 0, tolerance: 10.001 },
+  )
+  expect may_become(new_digest(), done_digest())
+  expect not may_become(new_digest(), Digest { ..done_digest(), settings })
+}
+
+test "a digest's outcome is saved only once" {
+  failed = Digest { ..new_digest(), outcome: :failed(:over_quota) }
+  expect may_become(new_digest(), failed)
+  expect not may_become(done_digest(), failed)
+  expect not may_become(done_digest(), new_digest())
+}
+
+test "a digest's emails are counted one at a time" {
+  count: Size = each(0..=3)
+  expect may_become(done_digest(1), done_digest(count)) == (count is 1 | 2)
+}
+
+test "a digest is only sent once all of its emails are" {
+  expect may_become(done_digest(2), done_digest(3, :sent))
+  expect may_become(done_digest(1), done_digest(1, :undeliverable))
+  expect not may_become(done_digest(1), done_digest(each(1, 2), :sent))
+  expect not may_become(none, Digest { ..new_digest(), delivery: :sent })
+}
+
 test "a researcher has at most 10,000 digests" {
   expect is_allowed("ann", state => for i in 1..10_000 { add_digest(edit state, "ann", "{i}") })
   expect not is_allowed("ann", state => for i in 0..10_000 { add_digest(edit state, "ann", "{i}") })
