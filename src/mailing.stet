@@ -41,6 +41,8 @@ type Answer = accepted | undeliverable | no_longer_wanted
 
 // A failure is tried again, until the relay refuses the email or the queue is about to give up.
 fn attempt(job: jobs.Job<Ticket>) -> Answer {
+  claim if succeeds and result is :accepted { send_next(ticket: job.value) returned :accepted }
+
   send_next(job.value, job.idempotency_key) catch e {
     if not job.is_last_try { fail e }
     undeliverable(e)
@@ -53,6 +55,20 @@ fn undeliverable(reason: error.Error) -> Answer {
 }
 
 fn send_next(ticket: Ticket, key: Str) -> Answer {
+  // It sends this ticket's message, to the address of this ticket's researcher.
+  claim before outbox.try_send(_, _, sent) {
+    any next_message(_, asked) returned some(made) { asked == ticket and made == sent }
+  }
+
+  claim before outbox.try_send(to, _, _) {
+    any saved_state.Database<State>.members(_) returned members {
+      members.get(ticket.researcher) is some(member)
+        and smtp.Address.parse_international(member.name) == some(to)
+    }
+  }
+
+  claim (succeeds and result is :accepted) == (outbox.try_send returned :done(_))
+
   message = store.read_state(database.state(), state => next_message(state, ticket))
     else return :no_longer_wanted
   researcher = database.members().get(ticket.researcher) else return :no_longer_wanted
@@ -66,6 +82,18 @@ fn send_next(ticket: Ticket, key: Str) -> Answer {
 }
 
 fn record(edit state: State, edit tx: Tx, ticket: Ticket, operator: Operator, answer: Answer) {
+  // An email is counted exactly when the relay has accepted it, and a refusal is never hidden.
+  claim if succeeds and access.digest_for(old state, ticket) is some(was) {
+    access.digest_for(state, ticket) is some(now)
+      and now.emails_sent == was.emails_sent + (if answer is :accepted { 1 } else { 0 })
+      and (answer is not :undeliverable or now.delivery is :undeliverable)
+  }
+
+  // While there's more to send, there's a job to send it.
+  claim if succeeds and answer is :accepted and access.digest_for(state, ticket) is some(now) {
+    now.delivery is :sent or queue_email(ticket: ticket) called
+  }
+
   var digest = access.digest_for(state, ticket) else return
   match answer {
     :no_longer_wanted => return

@@ -29,6 +29,10 @@ claim never uses private_rows.read_as except [
   access.Ticket.viewer,
 ]
 
+// Only sign-up codes and digests' outcomes are mailed. `send_next` has claims on where those go.
+claim never uses mail.Transport except [outbox.try_send]
+claim never uses outbox.try_send except [accounts.mail_code, mailing.send_next]
+
 fn add_routes(edit router: http.Router<Text>) {
   accounts.add_routes(edit router)
   digests.add_routes(edit router)

@@ -19,6 +19,17 @@ pub data Message { subject: Text, text: Text, attachments: List<smtp.Attachment>
 // Makes one attempt, for a job to repeat. Mailboxes hide a second email that has the same `key`,
 // unless it's "".
 pub fn try_send(to: smtp.Address, key: Str, take message: Message) -> error.Verdict<Text> {
+  // It goes to that address alone, with all of its attachments.
+  claim before mail.try_send(_, email) {
+    email.to.size == 1
+      and email.to[0].address == to
+      and email.cc.is_empty()
+      and email.bcc.is_empty()
+      and email.attachments == (old message).attachments
+  }
+
+  claim if result is :done(_) { mail.try_send returned :done(_) }
+
   sender = deployment.get().sender
   mail.try_send(key, smtp.Mail {
     sender: smtp.Mailbox { name: "Peptide Digest Mass Matcher", address: sender },
