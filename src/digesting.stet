@@ -66,6 +66,11 @@ fn waiting_digest(state: State, ticket: Ticket) -> Digest? {
 data Inputs { sequences: List<u8>, masses: List<u8>, settings: search.Settings }
 
 fn inputs_for(state: State, ticket: Ticket) -> Inputs? {
+  claim match access.digest_for(state, ticket) {
+    some(digest) if digest.outcome is none => result?.settings == some(digest.settings)
+    else => result is none
+  }
+
   digest = try waiting_digest(state, ticket)
   Inputs {
     sequences: copies.read(state, ticket, :sequences, 0, digest.sequences.blob.size),
@@ -75,6 +80,20 @@ fn inputs_for(state: State, ticket: Ticket) -> Inputs? {
 }
 
 fn work_on(ticket: Ticket, operator: Operator) {
+  // The search is given this digest's inputs, and what's saved is what it found.
+  claim before search.run(sequences, masses, settings, _) {
+    any inputs_for(_, asked) returned some(inputs) {
+      asked == ticket
+        and sequences == inputs.sequences
+        and settings == inputs.settings
+        and any mass_list.read(file) returned listed { file == inputs.masses and listed == masses }
+    }
+  }
+
+  claim before save_results(saved_for, _, results) {
+    saved_for == ticket and any search.run(_, _, _, _) returned found { found == results }
+  }
+
   inputs = store.read_state(database.state(), state => inputs_for(state, ticket)) else return
   max_bytes = deployment.get().max_results_bytes
   computed = cores.compute(
@@ -125,6 +144,9 @@ fn finish(
   operator: Operator,
   outcome: Outcome,
 ) -> Bool {
+  // An outcome is never saved without a job to email it.
+  claim if succeeds and result { mailing.queue_email(ticket: ticket) called }
+
   var digest = waiting_digest(state, ticket) else return false
   digest.outcome = outcome
   tx.act_for(operator, ticket.researcher)
