@@ -1,3 +1,5 @@
+import random
+
 const roomy = 1 << 30
 
 fn rows_of(results: Results) -> List<Text> {
@@ -56,34 +58,67 @@ fn model_mass(peptide: [Letter]) -> Int { peptide.sum(letter => letter.mass) + 1
 
 fn model_text(peptide: [Letter]) -> Text { peptide.map(letter => letter.letter).join("") }
 
-// Returns the rows without their last column, which is rounded.
-fn model(proteins: [List<Letter>], masses: [Int], settings: Settings) -> List<Text> {
-  var rows = List<Text>()
+// The error in ppm, to the nearest thousandth, with a tie going to the even one.
+fn model_ppm(difference: Int, mass: Int) -> Text {
+  scaled = i128(difference.abs()) * 1_000_000_000
+  var units = Int(scaled / mass)
+  twice_rest = scaled % mass * 2
+  if twice_rest > mass or (twice_rest == mass and units % 2 == 1) { units += 1 }
+  sign = if difference < 0 and units > 0 { "-" } else { "" }
+  "{sign}{units / 1_000}.{(units % 1_000).zero_pad(3)}"
+}
+
+fn model(proteins: [List<Letter>], masses: [Int], settings: Settings) -> (List<Text>, Counts) {
+  var rows = List<Text>(), counts = Counts { proteins: proteins.size }
+  lightest_first = List.filled_by(masses.size, at => (masses[at], at + 1)).sorted()
   for index, protein in proteins {
     for start in 0..protein.size {
+      if start > 0 and not model_cuts_before(protein, start) { continue }
       for end in start + 1..=protein.size {
-        if start > 0 and not model_cuts_before(protein, start) { continue }
         if end < protein.size and not model_cuts_before(protein, end) { continue }
         var missed = 0
         for at in start + 1..end {
           if model_cuts_before(protein, at) { missed += 1 }
         }
 
+        if missed > settings.missed_cleavages { continue }
         peptide = protein[start..end]
-        if missed > settings.missed_cleavages or peptide.has(:x) { continue }
+        counts.peptides += 1
+        if peptide.has(:x) {
+          counts.ambiguous_peptides += 1
+          continue
+        }
 
         mass = model_mass(peptide)
         place = "p,{index + 1},{start + 1},{end},{model_text(peptide)},{missed},{mass}"
-        for at, observed in masses {
-          if i128((observed - mass).abs()) * 1_000_000_000
-              <= i128(settings.tolerance.units) * mass {
-            rows.push("{place},{at + 1},{observed},{observed - mass}")
+        for (observed, number) in lightest_first {
+          difference = observed - mass
+          if i128(difference.abs()) * 1_000_000_000 <= i128(settings.tolerance.units) * mass {
+            rows.push("{place},{number},{observed},{difference},{model_ppm(difference, mass)}")
           }
         }
       }
     }
   }
 
+  counts.matches = rows.size
+  (rows, counts)
+}
+
+// The masses on each side of each edge of the tolerance.
+fn edge_masses(peptide: [Letter], settings: Settings) -> List<Int> {
+  mass = model_mass(peptide)
+  edge = Int(i128(mass) * settings.tolerance.units / 1_000_000_000)
+  [mass + edge + 1, mass + edge, mass - edge, mass - edge - 1]
+}
+
+// Returns the rows that both found.
+fn compare_with_model(proteins: [List<Letter>], masses: [Int], settings: Settings) -> List<Text> {
+  file = proteins.map(protein => ">p\n{model_text(protein)}").join("\n")
+  results = run(file, masses, settings, roomy)
+  (rows, counts) = model(proteins, masses, settings)
+  expect rows_of(results) == rows
+  expect results.counts == counts
   rows
 }
 
@@ -94,17 +129,51 @@ test "a search agrees with the model" (
   second: ShortProtein,
   settings: Settings,
 ) {
-  // Observe the first protein's beginnings and ends, on each side of each edge of the tolerance.
+  // Observe the first protein's beginnings and ends.
   var masses = List<Int>()
   for at in 0..first.size {
-    for mass in [model_mass(first[..=at]), model_mass(first[at..])] {
-      edge = mass * settings.tolerance.units / 1_000_000_000
-      masses.extend([mass + edge + 1, mass + edge, mass - edge, mass - edge - 1])
+    masses.append(edge_masses(first[..=at], settings) + edge_masses(first[at..], settings))
+  }
+
+  _ = compare_with_model([first, second], masses, settings)
+}
+
+// About one residue in `spacing` is a K or an R. In real proteins that's one in nine.
+fn random_protein(edit rng: random.Rng, size: Size, spacing: Int) -> List<Letter> {
+  var protein = List<Letter>()
+  for _ in 0..size {
+    choices: List<Letter> = if rng.below(spacing) == 0 { [:k, :r] } else { [:g, :g, :n, :n, :p] }
+    protein.push(choices[rng.below(choices.size)])
+  }
+
+  protein
+}
+
+test "a search of long proteins agrees with the model, at each limit on missed cleavages" {
+  (limit, spacing) = (each(0..=9), each(9, 100))
+  settings = Settings { missed_cleavages: limit, tolerance: 4.5 }
+  var rng = random.new(u64(limit)), proteins = List<List<Letter>>()
+  for _ in 0..3 {
+    proteins.push(random_protein(edit rng, 30 * spacing, spacing))
+  }
+
+  proteins[0][15 * spacing] = :x  // In the last, it would keep long peptides from matching.
+
+  // Observe each of the last protein's peptides, and those with one missed cleavage too many.
+  last = proteins[2]
+  cuts = List
+    .filled_by(last.size + 1, at => at)
+    .filter(at => at == 0 or at == last.size or model_cuts_before(last, at))
+  var masses = List<Int>()
+  for at, start in cuts {
+    for end in cuts[at + 1..].first_items(limit + 2) {
+      masses.append(edge_masses(last[start..end], settings))
     }
   }
 
-  results = run(">p\n{model_text(first)}\n>p\n{model_text(second)}", masses, settings, roomy)
-  expected = model([first, second], masses, settings)
-  expect rows_of(results).map(row => Text(row.cut_last(',').0)).sorted() == expected.sorted()
-  expect results.counts.matches == expected.size
+  // Long peptides matched, with every count of missed cleavages.
+  cells = compare_with_model(proteins, masses, settings).map(row => row.split(',').list())
+  for missed in 0..=limit {
+    expect cells.any(row => row[5] == "{missed}" and row[4].size > spacing * (missed + 1))
+  }
 }
