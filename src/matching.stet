@@ -10,7 +10,7 @@ pub type Tolerance = Ppm where 0 <= it <= max_tolerance_ppm
 pub data Observation { number: Size, mass: Int }
 
 // The rule of SPEC.md. A claim's arithmetic is exact.
-spec fn is_match(observed: Int, mass: Int, tolerance: Tolerance) -> Bool {
+pub spec fn is_match(observed: Int, mass: Int, tolerance: Tolerance) -> Bool {
   max(observed - mass, mass - observed) * 1_000_000 * 1_000 <= tolerance.units * mass
 }
 

@@ -46,6 +46,8 @@ pub fn from_letter(byte: u8) -> Residue? {
 }
 
 pub fn spell(sequence: [Residue]) -> Text {
+  claim result.bytes == sequence.map(residue => residue.letter)
+
   var letters = ""
   for residue in sequence { letters.push(residue.letter) }
   letters

@@ -1,4 +1,6 @@
 // Digests every protein in a file, and lists the peptides that match an observation, as CSV.
+part expected_rows
+
 import csv
 import ./fasta { Protein }
 import ./matching { Observation, Observations, Ppm, Tolerance }
@@ -29,25 +31,61 @@ pub data TooManyMatches {}
 // Returns all of the matches, or fails if they take more than `max_bytes`.
 pub fn run(fasta_file: [u8], masses: [Int], settings: Settings, max_bytes: Size) -> Results {
   observations = Observations(masses)
-  var rows = Text(header), counts = Counts {}
+  var results = Results { csv: header, counts: Counts {} }
   fasta.each_protein(fasta_file, protein => {
-    counts.proteins += 1
-    for peptide in trypsin.digest(protein.sequence, settings.missed_cleavages) {
-      counts.peptides += 1
-      mass = residues.peptide_mass(protein.sequence[peptide.start..peptide.end]) else {
-        counts.ambiguous_peptides += 1
-        continue
-      }
-
-      for observation in observations.matching(mass, settings.tolerance) {
-        counts.matches += 1
-        add_row(edit rows, protein, peptide, mass, observation)
-        if rows.size > max_bytes { fail TooManyMatches {} }
-      }
-    }
+    add_protein(edit results, protein, observations, settings, max_bytes)
   })
 
-  Results { csv: rows, counts }
+  results
+}
+
+fn add_protein(
+  edit results: Results,
+  protein: Protein,
+  observations: Observations,
+  settings: Settings,
+  max_bytes: Size,
+) {
+  claim if succeeds {
+    results.csv.bytes == (old results).csv.bytes + protein_rows(protein, observations, settings)
+  }
+
+  results.counts.proteins += 1
+  spec earlier = results.csv.bytes
+  peptides = trypsin.digest(protein.sequence, settings.missed_cleavages)
+  for at, peptide in peptides {
+    invariant results.csv.bytes
+      == earlier
+        + peptides[..at].flat_map(it => peptide_rows(protein, it, observations, settings.tolerance))
+
+    add_peptide(edit results, protein, peptide, observations, settings.tolerance, max_bytes)
+  }
+}
+
+fn add_peptide(
+  edit results: Results,
+  protein: Protein,
+  peptide: Peptide,
+  observations: Observations,
+  tolerance: Tolerance,
+  max_bytes: Size,
+) {
+  claim if succeeds {
+    results.csv.bytes
+      == (old results).csv.bytes + peptide_rows(protein, peptide, observations, tolerance)
+  }
+
+  results.counts.peptides += 1
+  mass = residues.peptide_mass(protein.sequence[peptide.start..peptide.end]) else {
+    results.counts.ambiguous_peptides += 1
+    return
+  }
+
+  for observation in observations.matching(mass, tolerance) {
+    results.counts.matches += 1
+    add_row(edit results.csv, protein, peptide, mass, observation)
+    if results.csv.size > max_bytes { fail TooManyMatches {} }
+  }
 }
 
 fn add_row(
@@ -57,17 +95,23 @@ fn add_row(
   mass: Int,
   observation: Observation,
 ) {
+  proved require mass > 0
+  claim rows.bytes == (old rows).bytes + row(protein, peptide, mass, observation)
+
   letters = residues.spell(protein.sequence[peptide.start..peptide.end])
   difference = observation.mass - mass
-
-  // This is rounded, but it's only shown, and decides nothing.
-  ppm = Ppm.from_ratio(difference * 1_000_000, mass, :half_even)
-    else panic("a match's error is within the tolerance")
 
   // Biologists count positions from 1, and include the last.
   rows.add("{name_cell(protein.name)},{protein.number},{peptide.start + 1},{peptide.end},")
   rows.add("{letters},{peptide.missed_cleavages},{mass},")
-  rows.add("{observation.number},{observation.mass},{difference},{ppm}\r\n")
+  rows.add("{observation.number},{observation.mass},{difference},{ppm_cell(observation, mass)}\r\n")
+}
+
+// This is rounded, but it's only shown, and decides nothing.
+fn ppm_cell(observation: Observation, mass: Int) -> Text {
+  ppm = Ppm.from_ratio((observation.mass - mass) * 1_000_000, mass, :half_even)
+    else panic("a match's error is within the tolerance")
+  ppm.text()
 }
 
 // The name is the only cell that may need quotes, or that a spreadsheet could run as a formula.

@@ -1,0 +1,62 @@
+// The rows that a search has to write, for its claims. None of this runs.
+part of search
+
+// These are the peptides of `trypsin.digest`, whose own claims say which those are.
+spec fn protein_rows(protein: Protein, observations: Observations, settings: Settings) -> [u8] {
+  peptides = known_peptides(protein, settings) else return []
+  peptides.flat_map(peptide => peptide_rows(protein, peptide, observations, settings.tolerance))
+}
+
+// A peptide has a row for each observation that it matches, lightest first, unless it has no mass.
+spec fn peptide_rows(
+  protein: Protein,
+  peptide: Peptide,
+  observations: Observations,
+  tolerance: Tolerance,
+) -> [u8] {
+  sequence = residues_of(protein, peptide)
+  if sequence.any(residue => residue.letter is 'B' | 'X' | 'Z') { return [] }
+  mass = sequence.sum(residue => residue.mass else 0) + residues.water
+  observations.by_mass
+    .filter(observation => matching.is_match(observation.mass, mass, tolerance))
+    .flat_map(observation => row(protein, peptide, mass, observation))
+}
+
+// Its cells are in the order of `header`.
+spec fn row(protein: Protein, peptide: Peptide, mass: Int, observation: Observation) -> [u8] {
+  if not (0 < mass <= Int.max_value()) { return [] }
+  name = known_name_cell(protein) else return []
+  ppm = known_ppm_cell(observation, mass) else return []
+  cell(name.bytes)
+    + number_cell(protein.number)
+    + number_cell(peptide.start + 1)
+    + number_cell(peptide.end)
+    + cell(residues_of(protein, peptide).map(residue => residue.letter))
+    + number_cell(peptide.missed_cleavages)
+    + number_cell(mass)
+    + number_cell(observation.number)
+    + number_cell(observation.mass)
+    + number_cell(observation.mass - mass)
+    + ppm.bytes
+    + ['\r', '\n']
+}
+
+spec fn cell(text: [u8]) -> [u8] { text + [','] }
+
+spec fn number_cell(number: Int) -> [u8] { cell(signed_decimal(number)) }
+
+spec fn residues_of(protein: Protein, peptide: Peptide) -> [residues.Residue] {
+  if not (peptide.start <= peptide.end <= protein.sequence.size) { return [] }
+  protein.sequence[peptide.start..peptide.end]
+}
+
+// To a proof, each of these is none only if its call never returns, and then nor does the search.
+// The two cells' texts are only tested.
+
+fn known_peptides(protein: Protein, settings: Settings) -> List<Peptide>? {
+  trypsin.digest(protein.sequence, settings.missed_cleavages)
+}
+
+fn known_name_cell(protein: Protein) -> Text? { name_cell(protein.name) }
+
+fn known_ppm_cell(observation: Observation, mass: Int) -> Text? { ppm_cell(observation, mass) }
