@@ -1,6 +1,32 @@
 // The rows that a search has to write, for its claims. None of this runs.
 part of search
 
+// Proteins are numbered from 1, in the order of the file.
+spec fn file_rows(entries: [fasta.Entry], observations: Observations, settings: Settings) -> [u8] {
+  last = entries.last() else return []
+  earlier = file_rows(entries[..entries.size - 1], observations, settings)
+  protein = protein_of(entries.size, last) else return earlier
+  earlier + protein_rows(protein, observations, settings)
+}
+
+// This is none only for an entry that no Protein could hold.
+spec fn protein_of(number: Int, entry: fasta.Entry) -> Protein? {
+  if not (0 <= number <= 1 << 56 and entry.name.size <= 1 << 48 and entry.letters.size <= 1 << 48) {
+    return none
+  }
+
+  name = entry.name.utf8() else return none
+  Protein {
+    number,
+    name,
+    sequence: entry.letters.map(letter => residues.from_letter(letter) else :unknown),
+  }
+}
+
+proof fn entry_gives_protein(protein: Protein) {
+  claim protein_of(protein.number, protein.entry()) == some(protein)
+}
+
 // These are the peptides of `trypsin.digest`, whose own claims say which those are.
 spec fn protein_rows(protein: Protein, observations: Observations, settings: Settings) -> [u8] {
   peptides = known_peptides(protein, settings) else return []

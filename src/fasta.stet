@@ -8,23 +8,78 @@ pub const max_residues = 100_000  // The longest known protein has about 45,000.
 // `number` is its place in the file, from 1, and `name` is the first word of its header.
 pub data Protein { number: Size, name: Text, sequence: List<Residue> = [] }
 
+// What a file says of one protein.
+pub spec data Entry { name: List<u8>, letters: List<u8> }
+
+pub spec fn entries(file: [u8]) -> [Entry] { entries_in(lines_of(file)) }
+
+spec fn lines_of(file: [u8]) -> [[u8]] { (file.strip_prefix("\u{feff}") else file).parts('\n') }
+
+// Each header begins an entry, which has the letters of the lines up to the next.
+spec fn entries_in(lines: [[u8]]) -> [Entry] {
+  untrimmed = lines.last() else return []
+  (earlier, line) = (entries_in(lines[..lines.size - 1]), untrimmed.trim())
+  if line.is_empty() or line.starts_with(";") { return earlier }
+  if line.strip_prefix(">") is some(header) {
+    return earlier + [Entry { name: header.word_list().first() else [], letters: [] }]
+  }
+
+  last = earlier.last() else return []
+  earlier[..earlier.size - 1] + [Entry { ..last, letters: last.letters + letters_in(line) }]
+}
+
+// In upper case.
+spec fn letters_in(line: [u8]) -> [u8] {
+  line
+    .filter(byte => byte is 'A'..='Z' | 'a'..='z')
+    .map(byte => if byte >= 'a' { u8(byte - 32) } else { byte })
+}
+
+pub spec fn Protein.entry(self) -> Entry {
+  Entry { name: @name.bytes, letters: @sequence.map(residue => residue.letter) }
+}
+
+// Later lines don't change an entry that another has followed.
+proof fn earlier_entries_stay(lines: [[u8]], count: Int) {
+  require 0 <= count <= lines.size
+  claim entries_in(lines[..count]).size <= entries_in(lines).size
+  claim every i in 0..entries_in(lines[..count]).size - 1 {
+    entries_in(lines)[i] == entries_in(lines[..count])[i]
+  }
+
+  if count < lines.size { earlier_entries_stay(lines[..lines.size - 1], count) }
+}
+
 // A protein whose lines are still being read.
 type Draft { protein: Protein, header_line: Int, has_stop: Bool = false }
 
-// Calls `visit` with each protein in turn, so that a large file's aren't all in memory at once.
-// Fails with a 400 at the first line that's wrong.
-pub fn each_protein<E>(file: [u8], visit: fn(Protein) fails E) {
+// Calls `visit` with each protein and its index in turn, so that a large file's aren't all in
+// memory at once. Fails with a 400 at the first line that's wrong.
+pub fn each_protein<E>(file: [u8], visit: fn(Int, Protein) fails E) {
   var draft: Draft? = none
-  var line_number = 0, proteins: Size = 0
+  var line_number = 0, visited = 0
   for untrimmed in (file.strip_prefix("\u{feff}") else file).split('\n') {
+    invariant 0 <= line_number <= lines_of(file).size
+      and _rest.remaining() == lines_of(file)[line_number..]
+    invariant visited >= 0 and match draft {
+      none => visited == 0 and entries_in(lines_of(file)[..line_number]).size == 0
+      some(current) => current.protein.number == visited + 1
+        and entries_in(lines_of(file)[..line_number]).size == visited + 1
+        and entries_in(lines_of(file)[..line_number])[visited] == current.protein.entry()
+    }
+
     line_number += 1
     line = untrimmed.trim()
     if line.is_empty() or line.starts_with(";") { continue }
 
     if line.strip_prefix(">") is some(header) {
-      if draft.take() is some(previous) { visit(previous.finish()) }
-      proteins += 1
-      protein = Protein { number: proteins, name: read_name(header, line_number) }
+      if draft.take() is some(previous) {
+        proof earlier_entries_stay(lines_of(file), line_number)
+        visit(visited, previous.finish())
+        visited += 1
+      }
+
+      protein = Protein { number: visited + 1, name: read_name(header, line_number) }
       draft = Draft { protein, header_line: line_number }
     } else if edit draft is some(current) {
       current.add_line(line, line_number)
@@ -34,10 +89,12 @@ pub fn each_protein<E>(file: [u8], visit: fn(Protein) fails E) {
   }
 
   last = draft else fail error.bad_request("it has no proteins")
-  visit(last.finish())
+  visit(visited, last.finish())
 }
 
 fn read_name(header: [u8], line_number: Int) -> Text {
+  claim if succeeds { header.word_list().first() == some(result.bytes) }
+
   word = header.words().first() else fail invalid(line_number, "the header has no name")
   if word.size > max_name_bytes {
     fail invalid(line_number, "a name can have at most {max_name_bytes} bytes")
@@ -51,7 +108,16 @@ fn read_name(header: [u8], line_number: Int) -> Text {
 }
 
 fn Draft.add_line(edit self, line: [u8], line_number: Int) {
-  for byte in line {
+  claim if succeeds {
+    @protein.number == (old self).protein.number
+      and @protein.name == (old self).protein.name
+      and @protein.entry().letters == (old self).protein.entry().letters + letters_in(line)
+  }
+
+  for at, byte in line {
+    invariant @protein.entry().letters
+      == (old self).protein.entry().letters + letters_in(line[..at])
+
     if byte == ' ' or byte == '\t' { continue }
     if @has_stop {
       fail invalid(line_number, "a * can only be at the end of a protein")

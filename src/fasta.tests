@@ -3,7 +3,7 @@ fn read(file: [u8]) -> List<Text> {
   var found = List<Text>()
   each_protein(
     file,
-    it => found.push("{it.number} {it.name} {residues.spell(it.sequence)}"),
+    (_, it) => found.push("{it.number} {it.name} {residues.spell(it.sequence)}"),
   ) catch e {
     return [e.public_message()]
   }

@@ -30,9 +30,21 @@ pub data TooManyMatches {}
 
 // Returns all of the matches, or fails if they take more than `max_bytes`.
 pub fn run(fasta_file: [u8], masses: [Int], settings: Settings, max_bytes: Size) -> Results {
+  // Every match of every peptide of every protein has its row, in order, and there are no others.
+  claim if succeeds {
+    result.csv.bytes
+      == header.bytes + file_rows(fasta.entries(fasta_file), Observations(masses), settings)
+  }
+
   observations = Observations(masses)
   var results = Results { csv: header, counts: Counts {} }
-  fasta.each_protein(fasta_file, protein => {
+  fasta.each_protein(fasta_file, (at, protein) => {
+    invariant 0 <= at <= fasta.entries(fasta_file).size
+    invariant results.csv.bytes
+      == header.bytes + file_rows(fasta.entries(fasta_file)[..at], observations, settings)
+
+    prove protein.number == at + 1 and protein.entry() == fasta.entries(fasta_file)[at]
+    proof entry_gives_protein(protein)
     add_protein(edit results, protein, observations, settings, max_bytes)
   })
 

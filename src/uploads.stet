@@ -51,5 +51,5 @@ fn file_in(form: multipart.Form, field: Str) -> [u8] {
 // Reads both files to their ends, so that a mistake is reported now, and not after a wait in line.
 pub fn Upload.check_files(self) {
   _ = mass_list.read(@masses) catch e { fail error.with_field(e, "masses") }
-  fasta.each_protein(@sequences, _ => {}) catch e { fail error.with_field(e, "sequences") }
+  fasta.each_protein(@sequences, (_, _) => {}) catch e { fail error.with_field(e, "sequences") }
 }
