@@ -6,16 +6,39 @@ const max_daltons = 1_000_000
 
 type Daltons = Decimal(6)  // Its `units` are microdaltons.
 
+spec fn lines_of(file: [u8]) -> [[u8]] { (file.strip_prefix("\u{feff}") else file).parts('\n') }
+
+// What each line that isn't blank or a comment reads as, in microdaltons.
+spec fn masses_in(lines: [[u8]]) -> [Int?] {
+  untrimmed = lines.last() else return []
+  (earlier, line) = (masses_in(lines[..lines.size - 1]), untrimmed.trim())
+  if line.is_empty() or line.starts_with("#") { return earlier }
+  earlier + [if line.size > Size.max_items() { none } else { read_daltons(line)?.units }]
+}
+
+fn read_daltons(line: [u8]) -> Daltons? { Daltons.read(line.utf8_lossy()) }
+
 // Returns the masses in microdaltons. Fails with a 400 at the first line that's wrong.
 pub fn read(file: [u8]) -> List<Int> {
+  // No mass is dropped, repeated or moved.
+  claim if succeeds { result.map(mass => some(mass)) == masses_in(lines_of(file)) }
+
+  claim if succeeds {
+    every mass in result { 0 < mass <= 1_000_000_000_000 }
+  }
+
   var masses = List<Int>(), line_number = 0
   for untrimmed in (file.strip_prefix("\u{feff}") else file).split('\n') {
+    invariant 0 <= line_number <= lines_of(file).size
+      and _rest.remaining() == lines_of(file)[line_number..]
+    invariant masses.map(mass => some(mass)) == masses_in(lines_of(file)[..line_number])
+
     line_number += 1
     line = untrimmed.trim()
     if line.is_empty() or line.starts_with("#") { continue }
 
     error.check(masses.size < max_masses, "it can have at most {max_masses} masses")
-    daltons = Daltons.read(line.utf8_lossy())
+    daltons = read_daltons(line)
       else fail error.bad_request("line {line_number}: it isn't one number with at most 6 decimals")
     error.check(
       0 < daltons <= max_daltons,
