@@ -1,4 +1,6 @@
 // The routes for a researcher's digests.
+part privacy
+
 import error
 import json { Json }
 import multipart
@@ -7,12 +9,12 @@ import server/http { Created, Reply, Request, Response, SignedIn }
 import server/private_rows { Private }
 import server/rules
 import server/verbs { Verbs }
-import ./access
+import ./access { Viewer }
 import ./copies
 import ./digesting
 import ./matching { Tolerance }
 import ./search
-import ./state { Delivery, Digest, Failure, database }
+import ./state { Delivery, Digest, Failure, State, database }
 import ./uploads
 
 pub fn add_routes(edit router: http.Router<Text>) {
@@ -69,21 +71,31 @@ data Listing { digests: List<Summary>, next: Text? }
 Listing is Json { writes_null = true }
 
 fn list(caller: SignedIn<Text>, request: Request, wanted: Wanted) -> Listing {
-  database.read(request, state => {
-    viewer = access.viewer_for(caller)
-    rows = state.digests.all().under(viewer.researcher())
-    page = rows.page(wanted.from, wanted.limit, ((_, name), stored) => {
-      summary(name, try access.read_digest(viewer, stored))
-    })
+  database.read(request, state => listing(state, access.viewer_for(caller), wanted))
+}
 
-    Listing { digests: page.items, next: page.next }
+fn listing(state: State, viewer: Viewer, wanted: Wanted) -> Listing {
+  // Each is one of the viewer's own. Which ones are on a page, and its `next`, are only tested.
+  claim every listed in result.digests {
+    access.find_digest(state, viewer, listed.name) is some(digest)
+      and listed == summary(listed.name, digest)
+  }
+
+  rows = state.digests.all().under(viewer.researcher())
+  page = rows.page(wanted.from, wanted.limit, ((_, name), stored) => {
+    summary(name, try access.read_digest(viewer, stored))
   })
+
+  Listing { digests: page.items, next: page.next }
+}
+
+// Every route that shows, downloads or deletes a digest finds it here, for privacy.stet to cover.
+fn look_up(state: State, viewer: Viewer, name: Str) -> Digest {
+  error.found(access.find_digest(state, viewer, name))
 }
 
 fn own_digest(caller: SignedIn<Text>, request: Request, name: Str) -> Digest {
-  database.read(request, state => {
-    error.found(access.find_digest(state, access.viewer_for(caller), name))
-  })
+  database.read(request, state => look_up(state, access.viewer_for(caller), name))
 }
 
 fn show(caller: SignedIn<Text>, request: Request, name: Str) -> Summary {
@@ -117,7 +129,7 @@ fn download_masses(caller: SignedIn<Text>, edit out: http.Stream, request: Reque
 fn delete(caller: SignedIn<Text>, request: Request, name: Str) -> Response {
   database.write(request, caller, (state, tx) => {
     viewer = access.writer_for(tx)
-    digest = error.found(access.find_digest(state, viewer, name))
+    digest = look_up(state, viewer, name)
     copies.remove_all(edit state, viewer.ticket(name, digest))
     state.digests.remove(viewer.key(name))
     http.empty(204)

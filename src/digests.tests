@@ -1,7 +1,7 @@
 import tasks
 import server/scenarios {
-  anonymous, becomes_true, checkpoint, consistently, count_files_containing, day, kill, set_peer,
-  start, wait,
+  TestClient, anonymous, becomes_true, checkpoint, consistently, count_files_containing, day, kill,
+  set_peer, start, wait,
 }
 import ./scenes {
   Form, put_parts, sign_up, submit, with_server, with_settings, delivered, finished,
@@ -19,6 +19,33 @@ test "a digest is saved with its settings, for its researcher alone" with scenar
     expect ann.get("/digests").json_at("digests.0.tolerance_ppm") == "4.500"
     expect bo.get("/digests/gel").status() == 404
     expect submit(bo, "gel").status() == 201
+  })
+}
+
+// Returns the names on each page of the client's list.
+fn pages_of(client: TestClient, limit: Int) -> List<List<Text>> {
+  var pages = List<List<Text>>(), from = ""
+  loop {
+    page = client.get("/digests?from={from}&limit={limit}")
+    pages.push(List.filled_by(page.int_at("digests.size"), at => page.text_at("digests.{at}.name")))
+    if page.json_at("next") == "null" { return pages }
+    from = page.text_at("next")
+  }
+}
+
+test "a list's pages have all of its researcher's digests, and never run on into another's"
+    with scenarios {
+  with_server(() => {
+    // Whatever order their ids are in, two of them have another's rows after their own.
+    clients = ["ann", "bo", "cy"].map(name => sign_up(name))
+    for at, client in clients {
+      for name in ["c", "a", "d", "b"] { expect submit(client, "{name}{at}").status() == 201 }
+    }
+
+    for at, client in clients {
+      expect pages_of(client, 2) == [["a{at}", "b{at}"], ["c{at}", "d{at}"]]
+      expect pages_of(client, 3) == [["a{at}", "b{at}", "c{at}"], ["d{at}"]]
+    }
   })
 }
 
