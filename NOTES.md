@@ -42,6 +42,8 @@
 - A digest's name is 1 to 80 ASCII letters, digits, hyphens, underscores and dots.
 - A researcher can keep 10,000 digests, until they delete them or leave. An upload that's over their
   quota gets 403, and a digest whose results would be over it fails.
+- Every email goes to the researcher's address with its ASCII letters in lower case, since that's the
+  spelling that their sign-up code confirmed.
 - A digest that fails, or that matches nothing, is emailed too.
 - An email is tried for three days, unless the relay refuses it. It's then undeliverable, any later
   parts aren't sent, and the results can still be downloaded.

@@ -63,7 +63,7 @@ fn send_next(ticket: Ticket, key: Str) -> Answer {
   claim before outbox.try_send(to, _, _) {
     any saved_state.Database<State>.members(_) returned members {
       members.get(ticket.researcher) is some(member)
-        and smtp.Address.parse_international(member.name) == some(to)
+        and smtp.Address.parse_international(member.name.lower_ascii()) == some(to)
     }
   }
 
@@ -72,7 +72,9 @@ fn send_next(ticket: Ticket, key: Str) -> Answer {
   message = store.read_state(database.state(), state => next_message(state, ticket))
     else return :no_longer_wanted
   researcher = database.members().get(ticket.researcher) else return :no_longer_wanted
-  address = smtp.Address.parse_international(researcher.name)
+
+  // Their sign-up code went to this spelling, and a host may give Ann@ another mailbox than ann@.
+  address = smtp.Address.parse_international(researcher.name.lower_ascii())
     else panic("a researcher's name is an email address")
 
   verdict = outbox.try_send(address, key, message)

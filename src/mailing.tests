@@ -1,6 +1,7 @@
+import tasks
 import server/scenarios {
-  Checkpoint, OutgoingCall, TestClient, becomes_true, checkpoint, consistently, day, kill, set_peer,
-  start, wait,
+  Checkpoint, OutgoingCall, TestClient, becomes_true, checkpoint, consistently, day, kill,
+  power_loss, send_sigterm, set_disk_fault, set_peer, start, wait,
 }
 import ./scenes {
   Form, albumin_row, delivered, finished, sign_up, submit, with_server, with_settings,
@@ -68,7 +69,7 @@ test "large results are split over several emails, and no match is left out" wit
 
 test "an email waits out the relay's outage, for up to three days" with scenarios {
   set_time_limit(2m)
-  (outage, expected) = each((3h, "sent"), (day * 4, "undeliverable"))
+  (outage, expected) = each((3h, "sent"), (70h, "sent"), (day * 4, "undeliverable"))
   with_server(() => {
     ann = sign_up("ann")
     set_peer("smtp", :down)
@@ -142,6 +143,97 @@ test "if the relay puts off a later part, the digest is pending until it goes" w
     set_peer("smtp", :ok)
     expect delivered(ann, "gel") == expected
     expect files_mailed(since) == three_parts[..parts]
+  })
+}
+
+test "deleting a digest between its parts stops the rest" with scenarios {
+  with_settings([small_emails], () => {
+    ann = sign_up("ann")
+    since = checkpoint()
+    mail_some_parts(ann, 1)
+    set_peer("smtp", :status(451))
+    wait(10s)
+
+    // The old digest's job mustn't send or count an email for a new one of the same name.
+    expect ann.delete("/digests/gel").status() == 204
+    expect submit(ann, "gel").status() == 201
+    set_peer("smtp", :ok)
+    expect delivered(ann, "gel") == "sent"
+    wait(15m)
+    expect files_mailed(since) == ["gel-part1.csv", "gel.csv"]
+  })
+}
+
+// A row that didn't fit would stop its digest from ever finishing.
+test "the longest row fits in the smallest email that an operator may choose" with scenarios {
+  // Each quote is doubled, and no longer peptide is within 10% of the heaviest mass.
+  sequences = ">={`"`.repeat(999)}\n{"G".repeat(19_485)}"
+  form = Form { sequences, masses: "1000000\n1000000", tolerance_ppm: "100000" }
+  with_settings([small_emails], () => {
+    ann = sign_up("ann")
+    since = checkpoint()
+    expect submit(ann, "gel", form).status() == 201
+    expect delivered(ann, "gel") == "sent"
+    expect files_mailed(since) == three_parts[..2]
+
+    send_sigterm()
+    start(["MAX_ATTACHMENT_BYTES=29999"])
+    expect becomes_true(10s, () => since.exit_codes() == [0, 2])
+  })
+}
+
+test "an email that's waiting is still sent after the server has been down for days"
+    with scenarios {
+  with_server(() => {
+    ann = sign_up("ann")
+    set_peer("smtp", :down)
+    since = checkpoint()
+    expect submit(ann, "gel").status() == 201
+    expect finished(ann, "gel").text_at("email") == "pending"
+    wait(10s)
+    power_loss()
+    wait(day * 4)
+    set_peer("smtp", :ok)
+    start([])
+    expect delivered(ann, "gel") == "sent"
+    expect files_mailed(since) == ["gel.csv"]
+  })
+}
+
+test "a digest is still emailed after the disk has been full for days" with scenarios {
+  set_time_limit(2m)
+  is_done = each(false, true)
+  with_server(() => {
+    ann = sign_up("ann")
+    since = checkpoint()
+    set_peer("smtp", :slow(5s))
+    set_disk_fault(:slow(1s))
+    expect submit(ann, "gel").status() == 201
+    if is_done { _ = finished(ann, "gel") }
+    set_disk_fault(:full)
+    wait(day * 4)
+    expect ann.get("/digests/gel").text_at("status") == if is_done { "done" } else { "waiting" }
+    expect ann.get("/digests/gel").text_at("email") == "pending"
+    set_disk_fault(:ok)
+    expect delivered(ann, "gel") == "sent"
+    expect files_mailed(since) == ["gel.csv"]
+  })
+}
+
+test "researchers who submit together are each mailed only their own results" with scenarios {
+  with_server(() => {
+    names = ["ann", "bo", "Cy"]  // Cy's code and results both go to the address in lower case.
+    since = checkpoint()
+    clients = names.map(name => sign_up(name, lab: "{name}.example"))
+    simulate(only: [], () => tasks.each_index(3, at => {
+      form = Form { sequences: ">secret{at}\nLVNELTEFAK" }
+      expect submit(clients[at], "gel", form).status() == 201
+      expect delivered(clients[at], "gel") == "sent"
+    }))
+
+    for at, name in names {
+      expect since.places_reached("secret{at}") == [:mail("{name}@{name}.example".lower_ascii())]
+    }
   })
 }
 

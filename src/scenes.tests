@@ -19,8 +19,9 @@ pub fn with_server(scene: fn()) { with_settings([], scene) }
 pub fn mailed_code(email: Str) -> Text {
   since = checkpoint()
   expect anonymous().post("/codes", json.object().put("email", email).finish()).status() == 202
-  expect becomes_true(20s, () => not since.outgoing_calls("MAIL {email}").is_empty())
-  body = last_as_reply(since.outgoing_calls("MAIL {email}")).body
+  to = "MAIL {email.lower_ascii()}"
+  expect becomes_true(20s, () => not since.outgoing_calls(to).is_empty())
+  body = last_as_reply(since.outgoing_calls(to)).body
   body.words().get(3) else panic("the code is the fourth word")
 }
 
