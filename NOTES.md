@@ -8,7 +8,8 @@
 - **What do B, X and Z weigh?** Each stands for residues of different masses, so a peptide that has
   one has no mass and matches nothing. The rest of its protein is still searched.
 - **What is a lab?** The domain of a researcher's email address, so that more accounts don't bring
-  more turns. Labs that share a domain share their turns.
+  more turns. Labs that share a domain share their turns. Its case and its Unicode or xn-- form
+  don't matter, but each subdomain is a lab of its own.
 - **What if the results don't fit in an email?** They're split over several. Past a limit on their
   total size the digest fails and says so, since a shortened list would pass for a whole one.
 - **Who may use it?** Anyone who shows that an email address is theirs. There's no password reset.

@@ -2,6 +2,7 @@
 // saved with the digests, so a restart loses none.
 import cores
 import error
+import smtp
 import streams
 import tasks
 import server/attachments
@@ -52,9 +53,13 @@ pub fn join_line(edit state: State, edit tx: Tx, ticket: Ticket, upload: Upload)
   Line {}.add(edit tx, lab_of(researcher.name), ticket)
 }
 
+// A domain has one name here, however it's spelled.
 fn lab_of(email: Str) -> Text {
   domain = email.cut_last('@').1 else panic("a researcher's name is an email address")
-  domain.lower_ascii()
+
+  // An address's domain is only converted if what's before its @ is ASCII.
+  address = smtp.Address.parse_international("lab@{domain}") else return domain.lower_ascii()
+  address.with_ascii_domain().as_str().trim_prefix("lab@").lower_ascii()
 }
 
 // Returns none if the digest has been deleted, or an earlier try finished it.

@@ -162,3 +162,11 @@ test "two digests run at once, and they're different labs'" with scenarios {
 }
 
 expect lab_of("Ann@Chem.Example.EDU") == "chem.example.edu"
+
+test "spelling a domain another way doesn't make another lab" {
+  email = each("ann@müller.de", "ann@MÜLLER.de", "zoë@Müller.DE", "ann@XN--mller-kva.de")
+  expect lab_of(email) == "xn--mller-kva.de"
+}
+
+// No scene can keep a digest's job failing for days while the store can still save that.
+expect line_options.give_up is :not_ever
