@@ -51,13 +51,13 @@ fn sign_up(url: Url) -> web.Client {
 }
 
 // Nearly the largest upload: 50 MB, with the most masses and the most missed cleavages. Each
-// protein has one peptide that matches, and it matches two of the masses.
+// protein has one peptide that matches, and it matches the first `matching` of the masses.
 const proteins = 48_000
 
-fn largest_form() -> multipart.EncodedForm {
+fn largest_form(matching: Int) -> multipart.EncodedForm {
   sequences = ">protein\nMRLVNELTEFAK{"ACDEFGHILMNPQSTVWYAAAAAAR".repeat(40)}\n".repeat(proteins)
-  var masses = "1162.62\n1162.63\n"
-  for i in 2..100_000 {
+  var masses = "1162.62\n".repeat(matching - 1) + "1162.63\n"
+  for i in matching..100_000 {
     masses.add("{1_200 + i / 1_000}.{(i % 1_000).zero_pad(3)}\n")
   }
 
@@ -69,16 +69,33 @@ fn largest_form() -> multipart.EncodedForm {
   ])
 }
 
-fn main() {
-  url = settings.url("URL") else panic("URL isn't set")
-  var server = start()
-  api = sign_up(url)
-  form = largest_form()
-  _ = api.request("/digests/large", web.Request {
+fn submit_largest(api: web.Client, name: Str, matching: Int) {
+  form = largest_form(matching)
+  _ = api.request("/digests/{name}", web.Request {
     method: "PUT",
     body: :bytes(form.content_type, form.body),
     timeout: 2m,
   })
+}
+
+// With 17 matches for each protein, the results take over 57 of the 60 MB that they may.
+fn check_largest_results(api: web.Client) {
+  submit_largest(api, "wide", 17)
+  for part in 1..=9 {
+    _ = await_log("Digest wide: 816,000 matches (part {part} of 9)")
+  }
+
+  matches = api.request("/digests/wide/matches", web.Request { max_body: 60_000_000 })
+  if matches.text().size < 57_000_000 or matches.text().count("\r\n") != 1 + 17 * proteins {
+    panic("the largest results are wrong")
+  }
+}
+
+fn main() {
+  url = settings.url("URL") else panic("URL isn't set")
+  var server = start()
+  api = sign_up(url)
+  submit_largest(api, "large", 2)
 
   // The digest and its files are really on the disk.
   _ = exec.stop(server, :kill, 0s)
@@ -91,5 +108,6 @@ fn main() {
     panic("the matches are wrong")
   }
 
+  check_largest_results(api)
   if exec.stop(server, :term, 10s) is not :exited(0) { panic("the server didn't stop cleanly") }
 }
