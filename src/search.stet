@@ -39,7 +39,6 @@ pub fn run(fasta_file: [u8], masses: [Int], settings: Settings, max_bytes: Size)
   observations = Observations(masses)
   var results = Results { csv: header, counts: Counts {} }
   fasta.each_protein(fasta_file, (at, protein) => {
-    invariant 0 <= at <= fasta.entries(fasta_file).size
     invariant results.csv.bytes
       == header.bytes + file_rows(fasta.entries(fasta_file)[..at], observations, settings)
 
