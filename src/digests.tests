@@ -106,6 +106,14 @@ test "a bad upload is refused, with the field at fault" with scenarios {
   })
 }
 
+test "a name may have 80 characters, of every kind that's allowed" with scenarios {
+  with_server(() => {
+    (ann, name) = (sign_up("ann"), "Az09-_.".pad_end(80, 'n'))
+    expect submit(ann, name).status() == 201
+    expect delivered(ann, name) == "sent"
+  })
+}
+
 test "a digest keeps its files as they were uploaded" with scenarios {
   with_server(() => {
     (ann, bo, form) = (sign_up("ann"), sign_up("bo"), Form {})

@@ -30,6 +30,23 @@ test "the matches are emailed once, to their researcher alone" with scenarios {
   })
 }
 
+test "an email gives the digest's own settings and counts" with scenarios {
+  with_server(() => {
+    ann = sign_up("ann")
+    since = checkpoint()
+    expect submit(ann, "gel", Form { missed_cleavages: "2", tolerance_ppm: "2.5" }).status() == 201
+    expect delivered(ann, "gel") == "sent"
+    expect since.outgoing_calls("MAIL ann@example.com")[0].body.contains("""
+      Missed cleavages: at most 2
+      Tolerance: 2.5 ppm
+      Proteins: 1
+      Peptides: 6
+      Peptides that have a B, an X or a Z, and so can't match: 3
+      Matches: 0
+      """)
+  })
+}
+
 test "a digest that matches nothing, or fails, is emailed too" with scenarios {
   with_settings(["MAX_RESULTS_BYTES=1000"], () => {
     ann = sign_up("ann")

@@ -18,6 +18,12 @@ test "each match has its position and its error" {
   expect results.counts == Counts { proteins: 2, peptides: 8, ambiguous_peptides: 2, matches: 2 }
 }
 
+// The other tests and the claims take the header from the code.
+test "the header names a row's cells in their order" {
+  expect header.replace(",", " ")
+    == "protein protein_number start end peptide missed_cleavages mass_uda observation_number observed_uda error_uda error_ppm\r\n"
+}
+
 const exact = Settings { missed_cleavages: 0, tolerance: 0 }
 const glycine = 75_032_029
 
