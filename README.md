@@ -61,20 +61,56 @@ A search of 20,000 proteins takes about a second, and the slowest upload that we
 about 80. The largest takes about 450 MB of memory, and holds up other writes for about a second.
 
 ## What's proved
+The proofs take Stet's libraries at their word, including the store, sign-in and the job queue.
+
+**The search**
 - A sequence's digest has every peptide that trypsin's rule and the limit allow, once each, and no
   others. Each has exactly as many sites inside it as it says, and no more than the limit. With no
   missed cleavages, they join up to give the sequence back.
 - A peptide's mass is the exact sum of the table's residue masses and one water. It has none exactly
   when it has a B, an X or a Z.
 - A mass matches exactly those observations that are within the tolerance, with no rounding.
-- Splitting results into parts loses no byte, repeats none, and cuts no line.
+- If a search succeeds, its CSV has a row for every match of every peptide of every protein in the
+  FASTA file, in order, and no other rows. Each has the right peptide, position, masses and error in
+  microdaltons. The header, the quoting of a protein's name, `error_ppm` and the counts are only
+  tested. So is which files are refused, and when results are too large.
+- If a list of masses is accepted, none is dropped, repeated or moved. Reading one line's number is
+  only tested.
+- A job searches with the settings that are saved with its digest, and no route or job can change
+  those or its files, or replace its outcome. Reading the settings from the form is only tested, and
+  so is saving the files and the results and reading them back.
+
+**The emails**
+- Splitting results into parts loses no byte, repeats none, and cuts no line. That the longest row
+  fits in a part is only tested.
+- The job that mails a digest counts an email only when the relay has accepted it. No route or job
+  marks a digest `sent` until an email has been counted for each of its parts. What's in each email
+  is only tested. So are that it goes in the end, and the lines that hand the job to its queue.
+- That job addresses a digest's emails to its researcher and nobody else. That a researcher has to
+  confirm their address is only tested.
+
+**Privacy**
+- A saved digest or working copy can only be read for its researcher, or with a job's ticket that
+  names them. This doesn't say who gets a ticket, or follow a digest once it has been read.
+- A request changes only its caller's digests and working copies, and a job only those of the
+  researcher whom it acts for.
+- What you find under a name, and how you're refused, don't depend on anyone else's digests. That
+  covers the lookup behind showing, downloading and deleting. That the routes use it, and an upload's
+  reply, are only tested.
+- Your list has only your own digests. Which of them are on a page, and its `next`, are only tested.
+
+## What's checked at run time
+- A researcher has at most 10,000 digests.
+- The proved rules about changes to saved digests are also checked at every change.
 
 ## What's only tested
+Besides what's named above:
 - The table of masses, against the residues' chemical formulas.
-- Reading the two files. Also putting the proved steps together and writing the CSV, which is compared
-  with a slow model that tries every substring.
-- That an accepted digest is emailed whole, despite crashes, power losses, disk faults and lost calls.
-- That labs take turns.
-- That nobody else can see a digest or is emailed it. A change to another researcher's digest is also
-  refused at run time, whichever route or job tries it.
-- The largest upload, through the built server.
+- The whole CSV and the counts, against a slow model that tries every substring, on proteins of up
+  to 3,000 residues.
+- That an accepted digest is emailed whole, despite crashes, power losses, disk faults, lost calls
+  and days of downtime, and is shown as undeliverable if the relay refuses one of its parts.
+- That labs take turns, that two digests run at once, and that no lab has both.
+- That no route's reply tells anyone else that a digest exists. How long a reply or a digest takes
+  isn't covered, so the wait in line shows that other labs have work.
+- The largest upload and nearly the largest results, through the built server.
