@@ -19,6 +19,11 @@ test "the ways that real files differ don't matter" {
   expect read("\u{feff}; a comment\r\n\r\n> A\r\nmk r\tP*\r\n\r\n>A\nX\n") == ["1 A MKRP", "2 A X"]
 }
 
+test "a header or a comment ends at a lone CR" {
+  expect read(">A old\rGGK\r>B\rMK\r" + ">C\nPAK\n") == ["1 A GGK", "2 B MK", "3 C PAK"]
+  expect read(">A\nGGK\n" + "; old\r>B\rMK\r") == ["1 A GGK", "2 B MK"]
+}
+
 test "a file that can't be read is refused, with the line at fault" {
   expect read("") == ["it has no proteins"]
   expect read("\nMKR") == ["line 2: a protein has to begin with a header, such as >albumin"]

@@ -9,6 +9,10 @@ test "daltons are read exactly, as microdaltons" {
   expect read("\u{feff}# spot 4\r\n\r\n 2.5 \r\n2.5\r\n") == [2_500_000, 2_500_000]
 }
 
+test "a comment ends at a lone CR" {
+  expect read("# spot 1\r1\r2\r" + "# spot 2\n3\n") == [1_000_000, 2_000_000, 3_000_000]
+}
+
 test "a line that isn't a mass is refused, and never rounded" {
   line = each("1.0000001", "1,5", "800.4 1200", "NaN", "mass", "99999999999999999999")
   expect refusal("1\n{line}") == "line 2: it isn't one number with at most 6 decimals"
