@@ -1,6 +1,7 @@
 // Reads protein sequences in the FASTA format.
 import error
 import ./residues { Residue }
+import ./text_file { lines_of }
 
 pub const max_name_bytes = 1_000
 pub const max_residues = 100_000  // The longest known protein has about 45,000.
@@ -12,8 +13,6 @@ pub data Protein { number: Size, name: Text, sequence: List<Residue> = [] }
 pub spec data Entry { name: List<u8>, letters: List<u8> }
 
 pub spec fn entries(file: [u8]) -> [Entry] { entries_in(lines_of(file)) }
-
-spec fn lines_of(file: [u8]) -> [[u8]] { (file.strip_prefix("\u{feff}") else file).parts('\n') }
 
 // Each header begins an entry, which has the letters of the lines up to the next.
 spec fn entries_in(lines: [[u8]]) -> [Entry] {

@@ -1,12 +1,11 @@
 // Reads a list of observed masses, which has one on each line, in daltons.
 import error
+import ./text_file { lines_of }
 
 pub const max_masses = 100_000
 const max_daltons = 1_000_000
 
 type Daltons = Decimal(6)  // Its `units` are microdaltons.
-
-spec fn lines_of(file: [u8]) -> [[u8]] { (file.strip_prefix("\u{feff}") else file).parts('\n') }
 
 // What each line that isn't blank or a comment reads as, in microdaltons.
 spec fn masses_in(lines: [[u8]]) -> [Int?] {
