@@ -57,7 +57,7 @@ type Draft { protein: Protein, header_line: Int, has_stop: Bool = false }
 pub fn each_protein<E>(file: [u8], visit: fn(Int, Protein) fails E) {
   var draft: Draft? = none
   var line_number = 0, visited = 0
-  for untrimmed in (file.strip_prefix("\u{feff}") else file).split('\n') {
+  for untrimmed in text_file.lines(file) {
     invariant 0 <= line_number <= lines_of(file).size
       and _rest.remaining() == lines_of(file)[line_number..]
     invariant visited >= 0 and match draft {

@@ -27,7 +27,7 @@ pub fn read(file: [u8]) -> List<Int> {
   }
 
   var masses = List<Int>(), line_number = 0
-  for untrimmed in (file.strip_prefix("\u{feff}") else file).split('\n') {
+  for untrimmed in text_file.lines(file) {
     invariant 0 <= line_number <= lines_of(file).size
       and _rest.remaining() == lines_of(file)[line_number..]
     invariant masses.map(mass => some(mass)) == masses_in(lines_of(file)[..line_number])
