@@ -112,6 +112,25 @@ test "two labs' backlogs don't hold up a third lab, however many researchers the
   })
 }
 
+test "a digest doesn't wait out other labs' backlogs because its lab's was deleted" with scenarios {
+  with_server(() => {
+    busy = [sign_up("a", lab: "big.example.com"), sign_up("b", lab: "huge.example.com")]
+    ann = sign_up("ann")
+
+    set_disk_fault(:slow(200ms))
+    tasks.each_index(40, i => expect submit(busy[i % 2], "gel{i}").status() == 201)
+    tasks.each_index(30, i => expect submit(ann, "mistake{i}").status() == 201)
+    tasks.each_index(30, i => expect ann.delete("/digests/mistake{i}").status() == 204)
+    expect submit(ann, "gel").status() == 201
+    ahead = busy.sum(client => count_waiting(client))
+    expect ahead >= 20
+
+    // She waits for the two that are running, and at most two more turns for each lab.
+    _ = finished(ann, "gel")
+    expect busy.sum(client => count_waiting(client)) >= ahead - 6
+  })
+}
+
 // Submits two digests for each researcher at once, and returns the most that are ever seen running
 // together, in all and for one lab. A digest is seen running while its results are in their own
 // file, and not yet in the store.
