@@ -131,6 +131,54 @@ test "a digest doesn't wait out other labs' backlogs because its lab's was delet
   })
 }
 
+type Withdrawal = deleted | replaced | researcher_left
+
+test "a lab's wait depends on the digests that it wants, however the others were withdrawn"
+    with scenarios {
+  set_time_limit(120s)
+  (withdrawal, restarts) = (each(Withdrawal.all), each(false, true))
+  with_server(() => {
+    busy = [sign_up("a", lab: "big.example.com"), sign_up("b", lab: "huge.example.com")]
+    (ann, bo) = (sign_up("ann"), sign_up("bo"))
+
+    // Bo has 15 digests ahead of each of Ann's two, in the same lab.
+    set_disk_fault(:slow(200ms))
+    tasks.each_index(60, i => expect submit(busy[i % 2], "gel{i}").status() == 201)
+    for batch in 0..2 {
+      tasks.each_index(15, i => expect submit(bo, "gel{15 * batch + i}").status() == 201)
+      expect submit(ann, "gel{batch}").status() == 201
+    }
+
+    if withdrawal is :researcher_left {
+      expect bo.delete("/me").status() == 204
+    } else {
+      tasks.each_index(30, i => {
+        expect bo.delete("/digests/gel{i}").status() == 204
+        if withdrawal is :replaced { expect submit(bo, "gel{i}").status() == 201 }
+      })
+    }
+
+    if restarts {
+      kill()
+      start([])
+    }
+
+    ahead = busy.sum(client => count_waiting(client))
+    expect ahead >= 30 and count_waiting(ann) == 2
+
+    // She waits for the two that are running, and at most three more turns for each lab.
+    for batch in 0..2 {
+      expect finished(ann, "gel{batch}").text_at("status") == "done"
+    }
+
+    expect busy.sum(client => count_waiting(client)) >= ahead - 8
+
+    // Nothing that's still wanted has left the line.
+    expect becomes_true(5m, () => busy.all(client => count_waiting(client) == 0))
+    if withdrawal is :replaced { expect becomes_true(5m, () => count_waiting(bo) == 0) }
+  })
+}
+
 // Submits two digests for each researcher at once, and returns the most that are ever seen running
 // together, in all and for one lab. A digest is seen running while its results are in their own
 // file, and not yet in the store.
