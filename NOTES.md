@@ -28,6 +28,7 @@
 ## Other rules
 - Two digests run at once, and at most one of them is any one lab's. Small uploads wait in the same
   line as large ones.
+- Deleted digests that are together in a lab's line cost it at most one turn for every 1,000.
 - An upload with a mistake is refused at once, with the field and the line at fault.
 - An uploaded file's lines may end in LF, CR LF or CR, in any mix.
 - In a FASTA file, a protein's name is its header's first word, of up to 1,000 bytes. Case, spaces,

@@ -2,6 +2,8 @@
 // saved with the digests, so a restart loses none.
 import cores
 import error
+import format
+import json { Json }
 import smtp
 import streams
 import tasks
@@ -22,11 +24,15 @@ import ./search
 import ./state { Digest, Failure, Outcome, Report, State, database }
 import ./uploads { Upload }
 
+// A digest's place in its lab's line. `lab` is "" in a job from before it was saved.
+data Place { ticket: format.Flat<Ticket>, lab: Text = "" }
+Place is Json { is_saved = true }
+
 data Line {}
 
 Line is jobs.Queue {
   name = "digests"
-  Value = Ticket
+  Value = Place
 }
 
 // Labs take turns, and one lab never has both workers. An upload was checked as it came in, so a
@@ -41,7 +47,13 @@ const line_options = jobs.Options {
 
 pub fn add_workers(edit router: http.Router<Text>) {
   database.background(edit router, operator => {
-    Line {}.run_calls(database, :exact, job => work_on(job.value, operator), line_options)
+    Line {}.run(
+      database,
+      :exact,
+      job => work_on(job.value.ticket.value, operator),
+      (state, tx, place, _) => skip_withdrawn(state, edit tx, place.lab),
+      line_options,
+    )
   })
 }
 
@@ -50,7 +62,20 @@ pub fn join_line(edit state: State, edit tx: Tx, ticket: Ticket, upload: Upload)
   copies.save(edit state, ticket, :sequences, upload.sequences)
   copies.save(edit state, ticket, :masses, upload.masses)
   researcher = tx.members.get(ticket.researcher) else panic("whoever submits a digest is a member")
-  Line {}.add(edit tx, lab_of(researcher.name), ticket)
+  lab = lab_of(researcher.name)
+  Line {}.add(edit tx, lab, Place { ticket: format.Flat(ticket), lab })
+}
+
+const max_skipped_at_once = 1_000  // Other changes wait for this one.
+
+// Drops deleted digests from the front of a lab's line, where each would take one of its turns.
+// It's called as each turn ends, since a queue can only cancel an owner's first job.
+fn skip_withdrawn(state: State, edit tx: Tx, lab: Str) {
+  for _ in 0..max_skipped_at_once {
+    job = Line {}.first_for(tx, lab) else return
+    if waiting_digest(state, job.value.ticket.value) is not none { return }
+    Line {}.cancel(edit tx, job)
+  }
 }
 
 // A domain has one name here, however it's spelled.
