@@ -50,32 +50,32 @@ fn sign_up(url: Url) -> web.Client {
   api
 }
 
+fn submit(api: web.Client, name: Str, sequences: Str, masses: Str) {
+  form = multipart.encode([
+    :file("sequences", "proteins.fasta", "text/plain", sequences),
+    :file("masses", "masses.txt", "text/plain", masses),
+    :field("missed_cleavages", "9"),
+    :field("tolerance_ppm", "10"),
+  ])
+  _ = api.request("/digests/{name}", web.Request {
+    method: "PUT",
+    body: :bytes(form.content_type, form.body),
+    timeout: 2m,
+  })
+}
+
 // Nearly the largest upload: 50 MB, with the most masses and the most missed cleavages. Each
 // protein has one peptide that matches, and it matches the first `matching` of the masses.
 const proteins = 48_000
 
-fn largest_form(matching: Int) -> multipart.EncodedForm {
+fn submit_largest(api: web.Client, name: Str, matching: Int) {
   sequences = ">protein\nMRLVNELTEFAK{"ACDEFGHILMNPQSTVWYAAAAAAR".repeat(40)}\n".repeat(proteins)
   var masses = "1162.62\n".repeat(matching - 1) + "1162.63\n"
   for i in matching..100_000 {
     masses.add("{1_200 + i / 1_000}.{(i % 1_000).zero_pad(3)}\n")
   }
 
-  multipart.encode([
-    :file("sequences", "proteins.fasta", "text/plain", sequences),
-    :file("masses", "masses.txt", "text/plain", masses),
-    :field("missed_cleavages", "9"),
-    :field("tolerance_ppm", "10"),
-  ])
-}
-
-fn submit_largest(api: web.Client, name: Str, matching: Int) {
-  form = largest_form(matching)
-  _ = api.request("/digests/{name}", web.Request {
-    method: "PUT",
-    body: :bytes(form.content_type, form.body),
-    timeout: 2m,
-  })
+  submit(api, name, sequences, masses)
 }
 
 // With 17 matches for each protein, the results take over 57 of the 60 MB that they may.
@@ -89,6 +89,18 @@ fn check_largest_results(api: web.Client) {
   if matches.text().size < 57_000_000 or matches.text().count("\r\n") != 1 + 17 * proteins {
     panic("the largest results are wrong")
   }
+}
+
+// The slow digest would take about a minute, and the lab's next one would wait for it.
+fn check_deleting_stops_search(api: web.Client) {
+  submit(api, "slow", ">p\n{"K".repeat(50_000)}\n".repeat(950), "1\n".repeat(100_000))
+  submit(api, "next", ">p\nLVNELTEFAK", "1162.62")
+  _ = tasks.sleep(2s)  // Its search has begun.
+  _ = api.request("/digests/slow", web.Request { method: "DELETE", timeout: 2m })
+  deleted_at = Clock.monotonic()
+  _ = await_log("Digest next: 1 match")
+  waited = Clock.monotonic() - deleted_at
+  if waited > 15s { panic("the next digest waited {waited} for a deleted one") }
 }
 
 fn main() {
@@ -109,5 +121,6 @@ fn main() {
   }
 
   check_largest_results(api)
+  check_deleting_stops_search(api)
   if exec.stop(server, :term, 10s) is not :exited(0) { panic("the server didn't stop cleanly") }
 }
