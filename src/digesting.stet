@@ -73,7 +73,7 @@ const max_skipped_at_once = 1_000  // Other changes wait for this one.
 fn skip_withdrawn(state: State, edit tx: Tx, lab: Str) {
   for _ in 0..max_skipped_at_once {
     job = Line {}.first_for(tx, lab) else return
-    if waiting_digest(state, job.value.ticket.value) is not none { return }
+    if is_waiting(state, job.value.ticket.value) { return }
     Line {}.cancel(edit tx, job)
   }
 }
@@ -91,6 +91,13 @@ fn lab_of(email: Str) -> Text {
 fn waiting_digest(state: State, ticket: Ticket) -> Digest? {
   digest = try access.digest_for(state, ticket)
   if digest.outcome is none { digest } else { none }
+}
+
+fn is_waiting(state: State, ticket: Ticket) -> Bool { waiting_digest(state, ticket) is not none }
+
+// It also returns if it's canceled.
+fn wait_until_withdrawn(ticket: Ticket) {
+  while tasks.sleep(1s) is :woke and is_waiting(database.state(), ticket) {}
 }
 
 data Inputs { sequences: List<u8>, masses: List<u8>, settings: search.Settings }
@@ -126,12 +133,16 @@ fn work_on(ticket: Ticket, operator: Operator) {
 
   inputs = store.read_state(database.state(), state => inputs_for(state, ticket)) else return
   max_bytes = deployment.get().max_results_bytes
-  computed = cores.compute(
-    () => search.run(inputs.sequences, mass_list.read(inputs.masses), inputs.settings, max_bytes)
+  computed = tasks.cancel_when(
+    () => cores.compute(
+      () => search.run(inputs.sequences, mass_list.read(inputs.masses), inputs.settings, max_bytes)
+    ),
+    () => wait_until_withdrawn(ticket),
   ) catch search.TooManyMatches(_) {
     return save_failure(ticket, operator, :too_many_matches)
   }
 
+  if not is_waiting(database.state(), ticket) { return }
   results = computed else fail error.unavailable("the search was interrupted")
 
   save_results(ticket, operator, results) catch e {
