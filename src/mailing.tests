@@ -63,6 +63,24 @@ test "a digest that matches nothing, or fails, is emailed too" with scenarios {
   })
 }
 
+test "a researcher who does as an over-quota email says gets their results" with scenarios {
+  with_settings(["QUOTA_BYTES=10000"], () => {
+    (ann, form) = (sign_up("ann"), Form { masses: "1162.62\n".repeat(100) })
+    expect submit(ann, "old", Form { sequences: ">p\n{"A".repeat(4_000)}" }).status() == 201
+    expect delivered(ann, "old") == "sent"
+    since = checkpoint()
+    expect submit(ann, "gel", form).status() == 201
+    expect delivered(ann, "gel") == "sent"
+    [email] = since.outgoing_calls("MAIL") else panic("there wasn't one email")
+    expect email.contains("no room left")
+
+    expect ann.delete("/digests/old").status() == 204
+    if email.contains("delete this one first") { expect ann.delete("/digests/gel").status() == 204 }
+    _ = submit(ann, "gel", form)
+    expect finished(ann, "gel").text_at("status") == "done"
+  })
+}
+
 const small_emails = "MAX_ATTACHMENT_BYTES=30000"
 
 test "large results are split over several emails, and no match is left out" with scenarios {
