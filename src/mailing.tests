@@ -81,6 +81,12 @@ test "a researcher who does as an over-quota email says gets their results" with
   })
 }
 
+// Whatever went wrong, a digest keeps its name and its outcome, so a repeat isn't searched.
+test "every failure's email says that the name has to be freed or changed" {
+  text = failure_message("gel", each(Failure.all)).text
+  expect text.contains("another name") and text.contains("delete this one first")
+}
+
 const small_emails = "MAX_ATTACHMENT_BYTES=30000"
 
 test "large results are split over several emails, and no match is left out" with scenarios {
