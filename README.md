@@ -39,7 +39,7 @@ mass less the peptide's. `error_ppm` is rounded for display, and decides nothing
 
 | Route | What it does |
 |-|-|
-| `PUT /digests/NAME` | Submits a digest (201). The same upload again gets 200, and a different one 409 |
+| `PUT /digests/NAME` | Submits a digest (201). The same upload again gets 200 and isn't searched again, even if it failed. A different one gets 409 |
 | `GET /digests/NAME` | Shows its `status` (waiting, done or failed) and its `email` (pending, sent or undeliverable) |
 | `GET /digests/NAME/matches`, `/sequences`, `/masses` | Downloads its results, or what was uploaded |
 | `GET /digests?from=&limit=` | Lists yours by name. Pass a page's `next` as `from` |

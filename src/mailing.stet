@@ -171,9 +171,14 @@ fn failure_message(name: Str, failure: Failure) -> Message {
   advice = match failure {
     :too_many_matches =>
       "it has too many matches. Try a lower tolerance, or fewer proteins or masses."
-    :over_quota =>
-      "you have no room left for its results. Delete some digests, and submit it again."
+    :over_quota => "you have no room left for its results. Delete some other digests."
   }
 
-  Message { subject: "Digest {name} failed", text: "Your digest {name} failed, because {advice}\n" }
+  text = """
+    Your digest {name} failed, because {advice}
+
+    When you submit it again, give it another name, or delete this one first.
+
+    """
+  Message { subject: "Digest {name} failed", text }
 }

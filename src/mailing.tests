@@ -72,11 +72,10 @@ test "a researcher who does as an over-quota email says gets their results" with
     expect submit(ann, "gel", form).status() == 201
     expect delivered(ann, "gel") == "sent"
     [email] = since.outgoing_calls("MAIL") else panic("there wasn't one email")
-    expect email.contains("no room left")
+    expect email.contains("Delete some other digests") and email.contains("delete this one first")
 
-    expect ann.delete("/digests/old").status() == 204
-    if email.contains("delete this one first") { expect ann.delete("/digests/gel").status() == 204 }
-    _ = submit(ann, "gel", form)
+    for name in ["old", "gel"] { expect ann.delete("/digests/{name}").status() == 204 }
+    expect submit(ann, "gel", form).status() == 201
     expect finished(ann, "gel").text_at("status") == "done"
   })
 }
