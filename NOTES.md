@@ -9,10 +9,18 @@
   one has no mass and matches nothing. The rest of its protein is still searched.
 - **What is a lab?** The domain of a researcher's email address, so that more accounts don't bring
   more turns. Labs that share a domain share their turns. Its case and its Unicode or xn-- form
-  don't matter, but each subdomain is a lab of its own.
+  don't matter, but each subdomain is a lab of its own. So someone at gmail.com waits for all of the
+  digests that others there sent first, and a domain's owner can get a turn for each subdomain.
+  Mending either takes a list of labs that the operator keeps.
 - **What if the results don't fit in an email?** They're split over several. Past a limit on their
-  total size the digest fails and says so, since a shortened list would pass for a whole one.
-- **Who may use it?** Anyone who shows that an email address is theirs. There's no password reset.
+  total size the digest fails and says so, since a shortened list would pass for a whole one. A
+  whole proteome reaches it at under 10,000 masses, with 2 missed cleavages and 10 ppm.
+- **Which sequence formats?** Only FASTA with `>` headers. Two older forms are accepted but misread:
+  a PIR file's title line is taken as residues if it has only letters, and a protein whose header
+  begins with `;` is joined to the one before, unless that ends in `*`. Should they be refused?
+- **Who may use it?** Anyone who shows that an email address is theirs. There's no password reset,
+  so a forgotten password loses the account. Only each account has a quota, so many accounts can
+  fill the disk.
 
 ## Rules that must always hold
 1. My protein is cut after every K or R that isn't followed by P, and nowhere else. With no missed

@@ -74,6 +74,7 @@ The proofs take Stet's libraries at their word, including the store, sign-in and
   FASTA file, in order, and no other rows. Each has the right peptide, position, masses and error in
   microdaltons. The header, the quoting of a protein's name, `error_ppm` and the counts are only
   tested. So is which files are refused, and when results are too large.
+- In both files, a line ends at any LF, CR LF or CR, so a header or a comment hides nothing else.
 - If a list of masses is accepted, none is dropped, repeated or moved. Reading one line's number is
   only tested.
 - A job searches with the settings that are saved with its digest, and no route or job can change
@@ -111,6 +112,7 @@ Besides what's named above:
 - That an accepted digest is emailed whole, despite crashes, power losses, disk faults, lost calls
   and days of downtime, and is shown as undeliverable if the relay refuses one of its parts.
 - That labs take turns, that two digests run at once, and that no lab has both.
+- That deleting a digest stops its search, and that deleted digests leave the line and no others do.
 - That no route's reply tells anyone else that a digest exists. How long a reply or a digest takes
   isn't covered, so the wait in line shows that other labs have work.
 - The largest upload and nearly the largest results, through the built server.
