@@ -14,7 +14,7 @@
   Mending either takes a list of labs that the operator keeps.
 - **What if the results don't fit in an email?** They're split over several. Past a limit on their
   total size the digest fails and says so, since a shortened list would pass for a whole one. A
-  whole proteome reaches it at under 10,000 masses, with 2 missed cleavages and 10 ppm.
+  search of 20,000 proteins can reach it with 10,000 masses, at 2 missed cleavages and 10 ppm.
 - **Which sequence formats?** Only FASTA with `>` headers. Two older forms are accepted but misread:
   a PIR file's title line is taken as residues if it has only letters, and a protein whose header
   begins with `;` is joined to the one before, unless that ends in `*`. Should they be refused?
