@@ -1,26 +1,9 @@
 # Notes
 
 ## Open questions about the spec
-- **Which mass is the tolerance a share of?** The peptide's computed mass, as is usual for an error in
-  ppm, and not the observed one. A difference of exactly the tolerance is a match.
-- **Which masses?** Monoisotopic, neutral and unmodified. So a researcher has to convert m/z values
-  first, and a peptide with an alkylated cysteine won't match.
-- **What do B, X and Z weigh?** Each stands for residues of different masses, so a peptide that has
-  one has no mass and matches nothing. The rest of its protein is still searched.
-- **What is a lab?** The domain of a researcher's email address, so that more accounts don't bring
-  more turns. Labs that share a domain share their turns. Its case and its Unicode or xn-- form
-  don't matter, but each subdomain is a lab of its own. So someone at gmail.com waits for all of the
-  digests that others there sent first, and a domain's owner can get a turn for each subdomain.
-  Mending either takes a list of labs that the operator keeps.
-- **What if the results don't fit in an email?** They're split over several. Past a limit on their
-  total size the digest fails and says so, since a shortened list would pass for a whole one. A
-  search of 20,000 proteins can reach it with 10,000 masses, at 2 missed cleavages and 10 ppm.
 - **Which sequence formats?** Only FASTA with `>` headers. Two older forms are accepted but misread:
   a PIR file's title line is taken as residues if it has only letters, and a protein whose header
   begins with `;` is joined to the one before, unless that ends in `*`. Should they be refused?
-- **Who may use it?** Anyone who shows that an email address is theirs. There's no password reset,
-  so a forgotten password loses the account. Only each account has a quota, so many accounts can
-  fill the disk.
 
 ## Rules that must always hold
 1. My protein is cut after every K or R that isn't followed by P, and nowhere else. With no missed
@@ -34,6 +17,23 @@
 7. Another lab's backlog doesn't keep my digest waiting until all of it is done.
 
 ## Other rules
+The owner has decided these:
+- The tolerance is a share of the peptide's computed mass, and not of the observed one. A difference
+  of exactly the tolerance is a match.
+- Masses are monoisotopic, neutral and unmodified. So a researcher has to convert m/z values first,
+  and a peptide with an alkylated cysteine won't match.
+- A peptide with a B, an X or a Z has no mass, and matches nothing. The rest of its protein is still
+  searched.
+- A lab is the domain of a researcher's email address, whatever its case and its Unicode or xn--
+  form. Each subdomain is a lab of its own, and there's no list of labs. So everyone at gmail.com
+  shares one lab's turns.
+- Results that don't fit in an email are split over several. Past the limit on their total size the
+  digest fails, and they're never shortened. A search of 20,000 proteins can reach it with 10,000
+  masses, at 2 missed cleavages and 10 ppm.
+- Anyone who shows that an email address is theirs may have an account. There's no password reset.
+  Each account has a quota, and there's no limit on all accounts together.
+
+And these were chosen where the spec is silent:
 - Two digests run at once, and at most one of them is any one lab's. Small uploads wait in the same
   line as large ones.
 - Deleted digests that are together in a lab's line cost it at most one turn for every 1,000.
