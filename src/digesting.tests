@@ -1,7 +1,8 @@
 import server/scenarios {
-  TestClient, becomes_true, count_files_containing, kill, set_disk_fault, start, wait,
+  TestClient, becomes_true, checkpoint, count_files_containing, kill, set_disk_fault, start, wait,
 }
-import ./scenes { Form, finished, sign_up, submit, with_server, with_settings }
+import ./earlier_release { upgrade_while_waiting, with_releases }
+import ./scenes { Form, delivered, finished, sign_up, submit, with_server, with_settings }
 
 test "a digest is done in the background, and its results can be downloaded" with scenarios {
   with_server(() => {
@@ -241,4 +242,29 @@ expect line_options.give_up is :not_ever
 test "a job that was saved without its lab can still be run" {
   place = json.decode_saved<Place>(`{"researcher":"ann","name":"gel","id":"1"}`)
   expect place.ticket.value.key() == ("ann", "gel")
+}
+
+test "a waiting digest that an upgrade makes unreadable fails, and its researcher is told why"
+    with scenarios {
+  (sequences, mistake) =
+    (">a note\rversion 2\nLVNELTEFAK", "line 2: a sequence can only have letters")
+  with_releases([], () => {
+    (ann, form) = (sign_up("ann"), Form { sequences, masses: "1162.623389", missed_cleavages: "0" })
+    since = checkpoint()
+    upgrade_while_waiting(ann, "gel", form)
+    reply = finished(ann, "gel")
+    expect reply.text_at("status") == "failed" and reply.text_at("failure") == "unreadable_upload"
+    expect ann.get("/digests/gel/sequences").body == form.sequences
+    expect ann.get("/digests/gel/masses").body == form.masses
+    expect ann.get("/digests/gel/matches").status() == 409
+
+    expect delivered(ann, "gel") == "sent"
+    [email] = since.outgoing_calls("MAIL ann@example.com") else panic("there wasn't one email")
+    expect email.header("subject") == "Digest gel failed"
+    expect email.contains("sequences: {mistake}") and email.contains("delete this one first")
+
+    expect ann.delete("/digests/gel").status() == 204
+    expect submit(ann, "gel").status() == 201
+    expect finished(ann, "gel").text_at("status") == "done"
+  })
 }

@@ -7,11 +7,14 @@ import server/scenarios {
 }
 import ./main
 
+pub fn settings_with(extra: [Str]) -> List<Text> {
+  var settings: List<Text> = ["SMTP={mail_relay_address("smtp")}", "MAIL_FROM=digests@example.org"]
+  for setting in extra { settings.push(setting) }
+  settings
+}
+
 pub fn with_settings(extra: [Str], scene: fn()) {
-  relay = "SMTP={mail_relay_address("smtp")}"
-  var settings: List<Str> = [relay, "MAIL_FROM=digests@example.org"]
-  settings.extend(extra)
-  scenarios.run(main.main, settings: settings, scene)
+  scenarios.run(main.main, settings: settings_with(extra), scene)
 }
 
 pub fn with_server(scene: fn()) { with_settings([], scene) }

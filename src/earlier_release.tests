@@ -1,0 +1,80 @@
+// A stand-in for an earlier release, which leaves digests for this one to find. It accepts any
+// files, as a release might have done before they were refused.
+import multipart
+import settings
+import server/attachments
+import server/http { Response, SignedIn }
+import server/members
+import server/private_rows { Private }
+import server/rules
+import server/saved_state
+import server/saved_state_disk
+import server/scenarios { TestClient, mail_relay_address, start }
+import server/verbs { Verbs }
+import ./access
+import ./accounts
+import ./deployment
+import ./digesting
+import ./main
+import ./scenes { Form, submit }
+import ./state { Digest, database }
+import ./uploads
+
+fn create(caller: SignedIn<Text>, name: Str, form: multipart.Form) -> Response {
+  upload = uploads.read(form)
+  attachments.create_many(
+    rules.caller(caller),
+    caller.id,
+    database.upload_folder(),
+    [upload.sequences, upload.masses],
+    database,
+    (state, tx, files) => {
+      viewer = access.writer_for(tx)
+      digest = Digest {
+        id: tx.new_id(),
+        submitted_at: tx.now,
+        settings: upload.settings,
+        sequences: files[0],
+        masses: files[1],
+      }
+
+      state.digests.insert(viewer.key(name), Private(tx.user_id, digest))
+      digesting.join_line(edit state, edit tx, viewer.ticket(name, digest), upload)
+      http.empty(201)
+    },
+  )
+}
+
+fn serve() {
+  options = saved_state.Options { members: accounts.options }
+  with saved_state.Store = saved_state_disk.open(database, options),
+      settings.Given = settings.give(deployment.read()) {
+    http.serve(
+      "127.0.0.1",
+      8090,
+      http.Config {},
+      request => members.identify_caller(request, database.members()),
+      http.coded_errors,
+      router => router.write("PUT /digests/:name", create),
+      store: database.upkeep(),
+    )
+  }
+}
+
+fn either_release() -> u8 {
+  if Env.get("RELEASE") != "earlier" { return main.main() }
+  serve() catch e { panic("the earlier release failed: {e}") }
+  0
+}
+
+// The scene begins on this release.
+pub fn with_releases(extra: [Str], scene: fn()) {
+  scenarios.run(either_release, settings: scenes.settings_with(extra), scene)
+}
+
+// The earlier release accepts the form, and this one then starts on the same data.
+pub fn upgrade_while_waiting(client: TestClient, name: Str, form: Form) {
+  start(["RELEASE=earlier"])
+  expect submit(client, name, form).status() == 201
+  start(["RELEASE=this"])
+}
