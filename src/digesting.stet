@@ -127,6 +127,11 @@ fn work_on(ticket: Ticket, operator: Operator) {
     }
   }
 
+  // An earlier release may have accepted the files, so they have to pass this one's check too.
+  claim before search.run(sequences, _, _, _) {
+    any Upload.check_files(checked) returned _ { checked.sequences == sequences }
+  }
+
   claim before save_results(saved_for, _, results) {
     saved_for == ticket and any search.run(_, _, _, _) returned found { found == results }
   }

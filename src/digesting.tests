@@ -268,3 +268,51 @@ test "a waiting digest that an upgrade makes unreadable fails, and its researche
     expect finished(ann, "gel").text_at("status") == "done"
   })
 }
+
+table SequenceLine | text: Str {
+  protein          | ">p\nLVNELTEFAK"
+  many_matches     | ">p\n{"LVNELTEFAK".repeat(8)}\n>q\nK"
+  header           | ">q"
+  residues         | "GGK"
+  comment          | "; a note"
+  wrong            | "version 2"
+}
+
+table MassLine | text: Str {
+  matching     | "1162.62\n1162.63"
+  comment      | "# a note"
+  wrong        | "0"
+}
+
+type SequenceLines = List<SequenceLine> where it.size <= 4
+type MassLines = List<MassLine> where it.size <= 2
+
+test "whatever an earlier release accepted comes out as it would if it were uploaded now" (
+  sequence_lines: SequenceLines,
+  mass_lines: MassLines,
+) with scenarios {
+  set_time_limit(120s)
+  form = Form {
+    sequences: sequence_lines.map(line => line.text).join("\n"),
+    masses: mass_lines.map(line => line.text).join("\n"),
+  }
+
+  // The results of `many_matches` are too large, and mustn't hide a mistake that follows them.
+  with_releases(["MAX_RESULTS_BYTES=1000"], () => {
+    ann = sign_up("ann")
+    since = checkpoint()
+    upgrade_while_waiting(ann, "old", form)
+    expect delivered(ann, "old") == "sent"
+    [email] = since.outgoing_calls("MAIL") else panic("there wasn't one email")
+
+    reply = submit(ann, "new", form)
+    if reply.status() == 400 {
+      expect ann.get("/digests/old").text_at("failure") == "unreadable_upload"
+      expect email.contains(reply.text_at("message"))
+    } else {
+      expect finished(ann, "new").text_at("status") == ann.get("/digests/old").text_at("status")
+      expect ann.get("/digests/old/matches").body == ann.get("/digests/new/matches").body
+      expect not ann.get("/digests/old").contains("unreadable_upload")
+    }
+  })
+}
