@@ -12,7 +12,8 @@
    over my limit.
 3. A peptide's mass is exactly its residues' masses plus one water.
 4. I'm told of every match within my tolerance, and of no other. Nothing is rounded to decide that.
-5. Once my upload is accepted, I'm emailed how it came out, even if the server restarts.
+5. Once my upload is accepted, I'm emailed how it came out, even if the server restarts, or is
+   upgraded while it waits.
 6. Nobody else sees my sequences or my results, and they're only mailed to my own address.
 7. Another lab's backlog doesn't keep my digest waiting until all of it is done.
 
@@ -38,6 +39,11 @@ And these were chosen where the spec is silent:
   line as large ones.
 - Deleted digests that are together in a lab's line cost it at most one turn for every 1,000.
 - An upload with a mistake is refused at once, with the field and the line at fault.
+- A waiting digest whose files the running release would refuse fails with `unreadable_upload` when
+  its turn comes, even if it also has too many matches. Its email has the refusal's words, and its
+  files can still be downloaded. The server's own trouble, such as a full disk, is retried instead.
+- An upload is checked before its name is looked up. So a repeat of one that's no longer accepted
+  gets 400, and its digest stays as it is.
 - An uploaded file's lines may end in LF, CR LF or CR, in any mix.
 - In a FASTA file, a protein's name is its header's first word, of up to 1,000 bytes. Case, spaces,
   blank lines, lines that begin with `;` and a final `*` are ignored. A protein with no residues is

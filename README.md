@@ -47,6 +47,9 @@ mass less the peptide's. `error_ppm` is rounded for display, and decides nothing
 | `POST /codes`, `/join`, `/login`, `/logout`, `DELETE /me` | Accounts. `/login` takes `email` and `password` |
 | `GET /healthz` | Says that the server is up |
 
+A failed digest's `failure` is `too_many_matches`, `over_quota` or `unreadable_upload`. The last means
+that the server was upgraded while it waited, and now refuses one of its files. The email says why.
+
 | Setting | What it is | Default |
 |-|-|-|
 | `SMTP` | The relay's HOST:PORT, which has to offer TLS | required |
@@ -80,6 +83,7 @@ The proofs take Stet's libraries at their word, including the store, sign-in and
 - A job searches with the settings that are saved with its digest, and no route or job can change
   those or its files, or replace its outcome. Reading the settings from the form is only tested, and
   so is saving the files and the results and reading them back.
+- A job only searches sequences that have passed the running release's check of an upload.
 
 **The emails**
 - Splitting results into parts loses no byte, repeats none, and cuts no line. That the longest row
@@ -111,6 +115,9 @@ Besides what's named above:
   to 3,000 residues.
 - That an accepted digest is emailed whole, despite crashes, power losses, disk faults, lost calls
   and days of downtime, and is shown as undeliverable if the relay refuses one of its parts.
+- That a digest which waited through an upgrade is emailed, with the results or the refusal that the
+  same upload would now get, and that no fault of the server's makes a good one `unreadable_upload`.
+  The earlier release in these tests is a stand-in that accepts any files.
 - That labs take turns, that two digests run at once, and that no lab has both.
 - That deleting a digest stops its search, and that deleted digests leave the line and no others do.
 - That no route's reply tells anyone else that a digest exists. How long a reply or a digest takes

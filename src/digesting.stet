@@ -35,8 +35,9 @@ Line is jobs.Queue {
   Value = Place
 }
 
-// Labs take turns, and one lab never has both workers. An upload was checked as it came in, so a
-// failure here is the server's, and the digest keeps its place until that's mended.
+// Labs take turns, and one lab never has both workers. A mistake in an upload is saved as its
+// digest's outcome, so a job only fails for the server's own trouble, and keeps its place until
+// that's mended.
 const line_options = jobs.Options {
   max_concurrent: 2,
   max_concurrent_per_owner: 1,
@@ -139,12 +140,10 @@ fn work_on(ticket: Ticket, operator: Operator) {
   inputs = store.read_state(database.state(), state => inputs_for(state, ticket)) else return
   max_bytes = deployment.get().max_results_bytes
   computed = tasks.cancel_when(
-    () => cores.compute(
-      () => search.run(inputs.sequences, mass_list.read(inputs.masses), inputs.settings, max_bytes)
-    ),
+    () => cores.compute(() => check_and_search(inputs, max_bytes)),
     () => wait_until_withdrawn(ticket),
-  ) catch search.TooManyMatches(_) {
-    return save_failure(ticket, operator, :too_many_matches)
+  ) catch Failure(failure) {
+    return save_failure(ticket, operator, failure)
   }
 
   if not is_waiting(database.state(), ticket) { return }
@@ -153,6 +152,20 @@ fn work_on(ticket: Ticket, operator: Operator) {
   save_results(ticket, operator, results) catch e {
     if e.client_code() != "over_quota" { fail e }
     save_failure(ticket, operator, :over_quota)
+  }
+}
+
+// It uses no ports, so the server's own trouble can't be taken for a mistake in the files.
+fn check_and_search(inputs: Inputs, max_bytes: Size) -> search.Results uses nothing {
+  upload = Upload { sequences: inputs.sequences, masses: inputs.masses, settings: inputs.settings }
+  upload.check_files() catch e { fail Failure.unreadable_upload(e.public_message()) }
+  search.run(
+    inputs.sequences,
+    mass_list.read(inputs.masses),
+    inputs.settings,
+    max_bytes,
+  ) catch search.TooManyMatches(_) {
+    fail Failure.too_many_matches
   }
 }
 

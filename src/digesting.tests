@@ -316,3 +316,33 @@ test "whatever an earlier release accepted comes out as it would if it were uplo
     }
   })
 }
+
+test "whatever fails in the server, only an unreadable digest fails as one, and each is emailed"
+    with scenarios {
+  set_time_limit(10m)
+  with_releases([], () => {
+    ann = sign_up("ann")
+    since = checkpoint()
+    start(["RELEASE=earlier"])
+    expect submit(ann, "bad", Form { masses: "1\nx" }).status() == 201
+    expect submit(ann, "good").status() == 201
+    simulate(() => {
+      start(["RELEASE=this"])
+      wait(2s)
+    })
+
+    expect delivered(ann, "bad") == "sent" and delivered(ann, "good") == "sent"
+    expect ann.get("/digests/bad").text_at("failure") == "unreadable_upload"
+    expect since.outgoing_calls("MAIL").any(email => email.contains("masses: line 2: "))
+    expect ann.get("/digests/good/matches").body == search.header + scenes.albumin_row
+  })
+}
+
+test "a mistake isn't hidden by too many matches before it" {
+  sequences = SequenceLine.many_matches.text + "\n2"
+  settings = search.Settings { missed_cleavages: 0, tolerance: 10 }
+  inputs = Inputs { sequences: copy sequences.bytes, masses: concat(["1162.62"]), settings }
+  expect check_and_search(inputs, 0) fails Failure.unreadable_upload(
+    "sequences: line 5: a sequence can only have letters"
+  )
+}

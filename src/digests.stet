@@ -44,7 +44,7 @@ data Summary is Json {
   tolerance_ppm: Tolerance,
   status: Status = :waiting,
   counts: search.Counts? = none,
-  failure: Failure? = none,
+  failure: Text? = none,
   email: Delivery,
 }
 
@@ -60,8 +60,14 @@ fn summary(name: Str, digest: Digest) -> Summary {
   match digest.outcome {
     none => asked
     some(:done(report)) => Summary { ..asked, status: :done, counts: report.counts }
-    some(:failed(failure)) => Summary { ..asked, status: :failed, failure }
+    some(:failed(failure)) => Summary { ..asked, status: :failed, failure: code_of(failure) }
   }
+}
+
+table code_of(failure: Failure) -> Str {
+  :too_many_matches     => "too_many_matches"
+  :over_quota           => "over_quota"
+  :unreadable_upload(_) => "unreadable_upload"
 }
 
 type PageSize = Int where 1 <= it <= 200
@@ -140,7 +146,7 @@ fn delete(caller: SignedIn<Text>, request: Request, name: Str) -> Response {
 fn create(caller: SignedIn<Text>, request: Request, name: Str, form: multipart.Form) -> Response {
   uploads.check_name(name)
   upload = uploads.read(form)
-  request.compute(() => upload.check_files())
+  request.compute(() => upload.check_files())  // so that a mistake doesn't wait in line
 
   by = rules.caller(caller)
   contents = [upload.sequences, upload.masses]

@@ -172,6 +172,8 @@ fn failure_message(name: Str, failure: Failure) -> Message {
     :too_many_matches =>
       "it has too many matches. Try a lower tolerance, or fewer proteins or masses."
     :over_quota => "you have no room left for its results. Delete some other digests."
+    :unreadable_upload(refusal) =>
+      "the server no longer accepts one of its files. Download it, and correct this:\n\n{refusal}"
   }
 
   text = """

@@ -81,8 +81,8 @@ test "a researcher who does as an over-quota email says gets their results" with
 }
 
 // Whatever went wrong, a digest keeps its name and its outcome, so a repeat isn't searched.
-test "every failure's email says that the name has to be freed or changed" {
-  text = failure_message("gel", each(Failure.all)).text
+test "every failure's email says that the name has to be freed or changed" (failure: Failure) {
+  text = failure_message("gel", failure).text
   expect text.contains("another name") and text.contains("delete this one first")
 }
 

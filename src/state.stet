@@ -31,8 +31,10 @@ fn Digest.emails_due(self) -> Size {
 }
 
 pub type Outcome = done(Report) | failed(Failure)
-pub type Failure = too_many_matches | over_quota
 pub type Delivery = pending | sent | undeliverable
+
+// `refusal` is what the reply to an upload of the digest's files would have said.
+pub type Failure = too_many_matches | over_quota | unreadable_upload(refusal: Text)
 
 // `file` lists the matches, as CSV. Each of its `parts` goes in one email.
 pub data Report { file: File, counts: search.Counts, parts: List<Part> }

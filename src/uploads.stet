@@ -48,7 +48,7 @@ fn file_in(form: multipart.Form, field: Str) -> [u8] {
   file.content
 }
 
-// Reads both files to their ends, so that a mistake is reported now, and not after a wait in line.
+// Reads both files to their ends, and fails with a 400 that gives the field and the line at fault.
 pub fn Upload.check_files(self) {
   _ = mass_list.read(@masses) catch e { fail error.with_field(e, "masses") }
   fasta.each_protein(@sequences, (_, _) => {}) catch e { fail error.with_field(e, "sequences") }
