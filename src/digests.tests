@@ -183,3 +183,36 @@ test "a digest never gets the results of a deleted one that had its name" with s
     expect since.outgoing_calls("MAIL").count(email => email.contains("gel: 0 matches")) == 1
   })
 }
+
+// A / separates the lines. Only LVNELTEFAK matches.
+fn form_of(lines: Str) -> Form {
+  Form { sequences: lines.replace(" / ", "\n"), masses: "1162.623389", missed_cleavages: "0" }
+}
+
+// Returns why the sequences are refused.
+fn refusal_of(client: TestClient, lines: Str) -> Text {
+  reply = submit(client, "gel", form_of(lines))
+  expect refused_field(reply) == "sequences"
+  expect client.get("/digests/gel").status() == 404
+  reply.text_at("message")
+}
+
+fn rows_for(client: TestClient, lines: Str) -> List<Text> {
+  expect submit(client, "gel", form_of(lines)).status() == 201
+  _ = finished(client, "gel")
+  client.get("/digests/gel/matches").body.lines()[1..].map(row => Text(row))
+}
+
+test "a PIR file is refused, and other names with a ; aren't" with scenarios {
+  with_server(() => {
+    (ann, reason) = (sign_up("ann"), "this looks like PIR, and has to be converted to FASTA")
+    expect refusal_of(ann, ">P1;ALBU_BOVIN / Serum albumin / LVNELTEFAKGGK*")
+      == "sequences: line 1: {reason}"
+    expect refusal_of(ann, ">a / GGK / >F1;FRAG / Fragment / LVNELTEFAK*")
+      == "sequences: line 3: {reason}"
+    expect rows_for(ann, ">P12345;size=3 / LVNELTEFAK / >AB;1 P1;x / LVNELTEFAK") == [
+      "P12345;size=3,1,1,10,LVNELTEFAK,0,1162623389,1,1162623389,0,0.000",
+      "AB;1,2,1,10,LVNELTEFAK,0,1162623389,1,1162623389,0,0.000",
+    ]
+  })
+}
