@@ -38,6 +38,20 @@ pub spec fn Protein.entry(self) -> Entry {
   Entry { name: @name.bytes, letters: @sequence.map(residue => residue.letter) }
 }
 
+// In PIR, the line after a header is a title, which would pass for residues.
+pub spec fn has_pir_header(file: [u8]) -> Bool {
+  any entry in entries(file) { is_pir(entry.name) }
+}
+
+spec fn is_pir(name: [u8]) -> Bool {
+  name.size >= 3
+    and name[2] == ';'
+    and (name[0], name[1]) is ('P' | 'F' | 'N', '1')
+      | ('D' | 'R', 'L' | 'C')
+      | ('N', '3')
+      | ('X', 'X')
+}
+
 // Later lines don't change an entry that another has followed.
 proof fn earlier_entries_stay(lines: [[u8]], count: Int) {
   require 0 <= count <= lines.size
@@ -55,6 +69,8 @@ type Draft { protein: Protein, header_line: Int, has_stop: Bool = false }
 // Calls `visit` with each protein and its index in turn, so that a large file's aren't all in
 // memory at once. Fails with a 400 at the first line that's wrong.
 pub fn each_protein<E>(file: [u8], visit: fn(Int, Protein) fails E) {
+  claim if succeeds { not has_pir_header(file) }
+
   var draft: Draft? = none
   var line_number = 0, visited = 0
   for untrimmed in text_file.lines(file) {

@@ -60,3 +60,54 @@ test "a sequence reads back however it's wrapped" (
 test "any bytes give proteins or a refusal" (bytes: List<u8>) {
   expect not read(concat([each("", ">", ">p\n"), bytes])).is_empty()
 }
+
+// The ways that a file may begin a protein. PIR has a line of title before the sequence.
+type Heading = fasta(Name) | pir(code: PirCode, is_indented: Bool)
+
+table Name     | text: Str {
+  plain        | "albumin"
+  with_size    | "P12345;size=3"
+  other_code   | "P2;a"
+  lower_case   | "p1;a"
+  code_later   | "XP1;a"
+  no_semicolon | "P1"
+}
+
+table PirCode    | text: Str {
+  protein        | "P1"
+  fragment       | "F1"
+  linear_dna     | "DL"
+  circular_dna   | "DC"
+  linear_rna     | "RL"
+  circular_rna   | "RC"
+  functional_rna | "N1"
+  transfer_rna   | "N3"
+  unknown        | "XX"
+}
+
+type Sequence = List<Residue> where it.size >= 1
+
+test "a file's proteins are read as they were written, or it's refused where it isn't FASTA" (
+  first: Sequence,
+  others: List<(Heading, Sequence)>,
+) {
+  var lines: List<Text> = [">first", residues.spell(first)]
+  var proteins: List<Text> = ["1 first {residues.spell(first)}"], refusals = List<Text>()
+  for (heading, sequence) in others {
+    match heading {
+      :fasta(name) => {
+        lines.push(">{name.text} P1;note")
+        proteins.push("{proteins.size + 1} {name.text} {residues.spell(sequence)}")
+      }
+      :pir(code, is_indented) => {
+        lines.push("{if is_indented { " > " } else { ">" }}{code.text};name")
+        refusals.push("line {lines.size}: this looks like PIR, and has to be converted to FASTA")
+        lines.push("A title")
+      }
+    }
+
+    lines.push(residues.spell(sequence))
+  }
+
+  expect read(lines.join("\n")) == if refusals.is_empty() { proteins } else { refusals[..1] }
+}

@@ -50,6 +50,8 @@ fn file_in(form: multipart.Form, field: Str) -> [u8] {
 
 // Reads both files to their ends, and fails with a 400 that gives the field and the line at fault.
 pub fn Upload.check_files(self) {
+  claim if succeeds { not fasta.has_pir_header(@sequences) }
+
   _ = mass_list.read(@masses) catch e { fail error.with_field(e, "masses") }
   fasta.each_protein(@sequences, (_, _) => {}) catch e { fail error.with_field(e, "sequences") }
 }
