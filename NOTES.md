@@ -1,9 +1,8 @@
 # Notes
 
 ## Open questions about the spec
-- **Which sequence formats?** Only FASTA with `>` headers. Two older forms are accepted but misread:
-  a PIR file's title line is taken as residues if it has only letters, and a protein whose header
-  begins with `;` is joined to the one before, unless that ends in `*`. Should they be refused?
+- **Which sequence formats?** Only FASTA with `>` headers. One older form is accepted but misread: a
+  protein whose header begins with `;` is joined to the one before, unless that ends in `*`.
 
 ## Rules that must always hold
 1. My protein is cut after every K or R that isn't followed by P, and nowhere else. With no missed
@@ -16,6 +15,7 @@
    upgraded while it waits.
 6. Nobody else sees my sequences or my results, and they're only mailed to my own address.
 7. Another lab's backlog doesn't keep my digest waiting until all of it is done.
+8. No file is searched that has a PIR header.
 
 ## Other rules
 The owner has decided these:

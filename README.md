@@ -37,6 +37,9 @@ mass less the peptide's. `error_ppm` is rounded for display, and decides nothing
 | `missed_cleavages` | 0 to 9 |
 | `tolerance_ppm` | 0 to 100,000, with up to 3 decimals |
 
+A PIR file is refused, and has to be converted to FASTA. A header is PIR's if its name begins with
+`P1;`, `F1;`, `DL;`, `DC;`, `RL;`, `RC;`, `N1;`, `N3;` or `XX;`, in upper case.
+
 | Route | What it does |
 |-|-|
 | `PUT /digests/NAME` | Submits a digest (201). The same upload again gets 200 and isn't searched again, even if it failed. A different one gets 409 |
@@ -76,14 +79,15 @@ The proofs take Stet's libraries at their word, including the store, sign-in and
 - If a search succeeds, its CSV has a row for every match of every peptide of every protein in the
   FASTA file, in order, and no other rows. Each has the right peptide, position, masses and error in
   microdaltons. The header, the quoting of a protein's name, `error_ppm` and the counts are only
-  tested. So is which files are refused, and when results are too large.
+  tested. So is which other files are refused, and when results are too large.
 - In both files, a line ends at any LF, CR LF or CR, so a header or a comment hides nothing else.
 - If a list of masses is accepted, none is dropped, repeated or moved. Reading one line's number is
   only tested.
 - A job searches with the settings that are saved with its digest, and no route or job can change
   those or its files, or replace its outcome. Reading the settings from the form is only tested, and
   so is saving the files and the results and reading them back.
-- A job only searches sequences that have passed the running release's check of an upload.
+- A job only searches sequences that have passed the running release's check of an upload. No
+  file passes that has a PIR header.
 
 **The emails**
 - Splitting results into parts loses no byte, repeats none, and cuts no line. That the longest row

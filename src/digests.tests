@@ -211,8 +211,8 @@ test "a PIR file is refused, and other names with a ; aren't" with scenarios {
     expect refusal_of(ann, ">a / GGK / >F1;FRAG / Fragment / LVNELTEFAK*")
       == "sequences: line 3: {reason}"
     expect rows_for(ann, ">P12345;size=3 / LVNELTEFAK / >AB;1 P1;x / LVNELTEFAK") == [
-      "P12345;size=3,1,1,10,LVNELTEFAK,0,1162623389,1,1162623389,0,0.000",
-      "AB;1,2,1,10,LVNELTEFAK,0,1162623389,1,1162623389,0,0.000",
+      `"P12345;size=3",1,1,10,LVNELTEFAK,0,1162623389,1,1162623389,0,0.000`,
+      `"AB;1",2,1,10,LVNELTEFAK,0,1162623389,1,1162623389,0,0.000`,
     ]
   })
 }

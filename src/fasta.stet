@@ -6,6 +6,8 @@ import ./text_file { lines_of }
 pub const max_name_bytes = 1_000
 pub const max_residues = 100_000  // The longest known protein has about 45,000.
 
+const pir_prefixes: List<Text> = ["P1;", "F1;", "DL;", "DC;", "RL;", "RC;", "N1;", "N3;", "XX;"]
+
 // `number` is its place in the file, from 1, and `name` is the first word of its header.
 pub data Protein { number: Size, name: Text, sequence: List<Residue> = [] }
 
@@ -83,6 +85,8 @@ pub fn each_protein<E>(file: [u8], visit: fn(Int, Protein) fails E) {
         and entries_in(lines_of(file)[..line_number])[visited] == current.protein.entry()
     }
 
+    invariant every entry in entries_in(lines_of(file)[..line_number]) { not is_pir(entry.name) }
+
     line_number += 1
     line = untrimmed.trim()
     if line.is_empty() or line.starts_with(";") { continue }
@@ -109,8 +113,13 @@ pub fn each_protein<E>(file: [u8], visit: fn(Int, Protein) fails E) {
 
 fn read_name(header: [u8], line_number: Int) -> Text {
   claim if succeeds { header.word_list().first() == some(result.bytes) }
+  claim if succeeds { not is_pir(result.bytes) }
 
   word = header.words().first() else fail invalid(line_number, "the header has no name")
+  if pir_prefixes.any(prefix => word.starts_with(prefix)) {
+    fail invalid(line_number, "this looks like PIR, and has to be converted to FASTA")
+  }
+
   if word.size > max_name_bytes {
     fail invalid(line_number, "a name can have at most {max_name_bytes} bytes")
   }
