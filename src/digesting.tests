@@ -246,8 +246,10 @@ test "a job that was saved without its lab can still be run" {
 
 test "a waiting digest that an upgrade makes unreadable fails, and its researcher is told why"
     with scenarios {
-  (sequences, mistake) =
-    (">a note\rversion 2\nLVNELTEFAK", "line 2: a sequence can only have letters")
+  (sequences, mistake) = each(
+    (">a note\rversion 2\nLVNELTEFAK", "line 2: a sequence can only have letters"),
+    (">first\nGGK\n;second\nLVNELTEFAK", "line 3: a header has to begin with >"),
+  )
   with_releases([], () => {
     (ann, form) = (sign_up("ann"), Form { sequences, masses: "1162.623389", missed_cleavages: "0" })
     since = checkpoint()
@@ -266,6 +268,30 @@ test "a waiting digest that an upgrade makes unreadable fails, and its researche
     expect ann.delete("/digests/gel").status() == 204
     expect submit(ann, "gel").status() == 201
     expect finished(ann, "gel").text_at("status") == "done"
+  })
+}
+
+test "a digest that had finished keeps its results, though its file would now be refused"
+    with scenarios {
+  form = Form {
+    sequences: ">first\nGGK\n;second\nLVNELTEFAK",
+    masses: "1162.623389",
+    missed_cleavages: "0",
+  }
+
+  with_releases([], () => {
+    ann = sign_up("ann")
+    start(["RELEASE=searching"])
+    expect submit(ann, "gel", form).status() == 201
+    expect becomes_true(1m, () => count_files_containing("first,1,4,13,") == 2)
+
+    start(["RELEASE=this"])
+    expect submit(ann, "gel", form).status() == 400
+    expect delivered(ann, "gel") == "sent"
+    expect ann.get("/digests/gel").text_at("status") == "done"
+    expect ann.get("/digests/gel/sequences").body == form.sequences
+    expect ann.get("/digests/gel/matches").body
+      == search.header + "first,1,4,13,LVNELTEFAK,0,1162623389,1,1162623389,0,0.000\r\n"
   })
 }
 

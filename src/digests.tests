@@ -216,3 +216,15 @@ test "a PIR file is refused, and other names with a ; aren't" with scenarios {
     ]
   })
 }
+
+test "a ; line is refused between a protein's residues, and ignored anywhere else" with scenarios {
+  with_server(() => {
+    (ann, reason) =
+      (sign_up("ann"), "a header has to begin with >, and a comment can't be inside a sequence")
+    expect refusal_of(ann, ">first / GGK / ;second / LVNELTEFAK") == "sequences: line 3: {reason}"
+    expect refusal_of(ann, ">first / GGK /  / ;second / ; a note / LVNELTEFAK")
+      == "sequences: line 4: {reason}"
+    lines = "; made today / >first / ; a note / GGK / ; next one / >second / LVNELTEFAK / ; end"
+    expect rows_for(ann, lines) == ["second,2,1,10,LVNELTEFAK,0,1162623389,1,1162623389,0,0.000"]
+  })
+}

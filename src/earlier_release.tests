@@ -18,10 +18,27 @@ import ./digesting
 import ./main
 import ./scenes { Form, submit }
 import ./state { Digest, database }
-import ./uploads
+import ./uploads { Upload }
+
+// It's "earlier", which leaves its digests waiting, "searching", which finishes them, or "this".
+fn release() -> Text { copy Str(Env.get("RELEASE") else "this") }
+
+// The earlier release skipped every ; line, so the search that stands in for its own sees none.
+fn blank_comments(file: [u8]) -> List<u8> {
+  file.split('\n')
+    .map(line => if line.starts_with(";") { List.filled(line.size, u8(' ')) } else { copy line })
+    .join("\n")
+}
 
 fn create(caller: SignedIn<Text>, name: Str, form: multipart.Form) -> Response {
   upload = uploads.read(form)
+
+  sequences = if release() == "searching" {
+    blank_comments(upload.sequences)
+  } else {
+    copy upload.sequences
+  }
+
   attachments.create_many(
     rules.caller(caller),
     caller.id,
@@ -39,7 +56,11 @@ fn create(caller: SignedIn<Text>, name: Str, form: multipart.Form) -> Response {
       }
 
       state.digests.insert(viewer.key(name), Private(tx.user_id, digest))
-      digesting.join_line(edit state, edit tx, viewer.ticket(name, digest), upload)
+      digesting.join_line(edit state, edit tx, viewer.ticket(name, digest), Upload {
+        ..upload,
+        sequences,
+      })
+
       http.empty(201)
     },
   )
@@ -55,14 +76,17 @@ fn serve() {
       http.Config {},
       request => members.identify_caller(request, database.members()),
       http.coded_errors,
-      router => router.write("PUT /digests/:name", create),
+      router => {
+        router.write("PUT /digests/:name", create)
+        if release() == "searching" { digesting.add_workers(edit router) }
+      },
       store: database.upkeep(),
     )
   }
 }
 
 fn either_release() -> u8 {
-  if Env.get("RELEASE") != "earlier" { return main.main() }
+  if release() == "this" { return main.main() }
   serve() catch e { panic("the earlier release failed: {e}") }
   0
 }
