@@ -54,6 +54,29 @@ spec fn is_pir(name: [u8]) -> Bool {
       | ('X', 'X')
 }
 
+// Whether a ; line has residues of one protein on both sides. It could be the header of another.
+pub spec fn has_split_protein(file: [u8]) -> Bool { is_split(lines_of(file)) }
+
+spec fn is_split(lines: [[u8]]) -> Bool {
+  any at in 0..lines.size { has_residues(lines[at]) and has_late_comment(lines[..at]) }
+}
+
+// Whether the last protein has a ; line somewhere after one of its residues.
+spec fn has_late_comment(lines: [[u8]]) -> Bool {
+  last = lines.last() else return false
+  earlier = lines[..lines.size - 1]
+  if last.trim().starts_with(">") { return false }
+  has_late_comment(earlier)
+    or (last.trim().starts_with(";")
+      and entries_in(earlier).last() is some(entry)
+      and not entry.letters.is_empty())
+}
+
+spec fn has_residues(untrimmed: [u8]) -> Bool {
+  line = untrimmed.trim()
+  not line.starts_with(">") and not line.starts_with(";") and not letters_in(line).is_empty()
+}
+
 // Later lines don't change an entry that another has followed.
 proof fn earlier_entries_stay(lines: [[u8]], count: Int) {
   require 0 <= count <= lines.size
@@ -71,7 +94,7 @@ type Draft { protein: Protein, header_line: Int, has_stop: Bool = false }
 // Calls `visit` with each protein and its index in turn, so that a large file's aren't all in
 // memory at once. Fails with a 400 at the first line that's wrong.
 pub fn each_protein<E>(file: [u8], visit: fn(Int, Protein) fails E) {
-  claim if succeeds { not has_pir_header(file) }
+  claim if succeeds { not has_pir_header(file) and not has_split_protein(file) }
 
   var draft: Draft? = none
   var line_number = 0, visited = 0

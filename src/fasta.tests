@@ -111,3 +111,46 @@ test "a file's proteins are read as they were written, or it's refused where it 
 
   expect read(lines.join("\n")) == if refusals.is_empty() { proteins } else { refusals[..1] }
 }
+
+table Line         | text: Str  | has_residues: Bool {
+  header           | ">p"       | false
+  residues         | "GGK"      | true
+  last_residues    | " mr*"     | true
+  stop             | "*"        | false
+  comment          | "; a note" | false
+  indented_comment | " ;q"      | false
+  blank            | ""         | false
+}
+
+fn Line.is_comment(self) -> Bool { self is :comment | :indented_comment }
+
+fn read_lines(lines: [Line]) -> List<Text> { read(lines.map(line => line.text).join("\n")) }
+
+// Returns the first ; line with residues of one protein on both sides, and the next that has some.
+fn first_split(lines: [Line]) -> (Int, Int)? {
+  for at, line in lines {
+    start = lines[..at].find_last_where(it => it is :header) else continue
+    if not line.is_comment() or not lines[start..at].any(it => it.has_residues) { continue }
+    next = at + (lines[at..].find_where(it => it is :header or it.has_residues) else continue)
+    if lines[next].has_residues { return (at, next) }
+  }
+
+  none
+}
+
+test "a ; line changes nothing, unless it has residues of one protein on both sides" (
+  rest: List<Line>,
+) {
+  lines = [Line.header] + rest
+  uncommented = lines.map(line => if line.is_comment() { Line.blank } else { line })
+  (comment, next) = first_split(lines) else {
+    expect read_lines(lines) == read_lines(uncommented)
+    return
+  }
+
+  // It's refused at that line, unless another mistake is met before the residues that follow it.
+  earlier = read_lines(uncommented[..next])
+  reason = "a header has to begin with >, and a comment can't be inside a sequence"
+  expect read_lines(lines)
+    == if earlier[0].starts_with("line ") { earlier } else { ["line {comment + 1}: {reason}"] }
+}

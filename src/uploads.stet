@@ -50,7 +50,9 @@ fn file_in(form: multipart.Form, field: Str) -> [u8] {
 
 // Reads both files to their ends, and fails with a 400 that gives the field and the line at fault.
 pub fn Upload.check_files(self) {
-  claim if succeeds { not fasta.has_pir_header(@sequences) }
+  claim if succeeds {
+    not fasta.has_pir_header(@sequences) and not fasta.has_split_protein(@sequences)
+  }
 
   _ = mass_list.read(@masses) catch e { fail error.with_field(e, "masses") }
   fasta.each_protein(@sequences, (_, _) => {}) catch e { fail error.with_field(e, "sequences") }
