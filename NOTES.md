@@ -1,8 +1,7 @@
 # Notes
 
 ## Open questions about the spec
-- **Which sequence formats?** Only FASTA with `>` headers. One older form is accepted but misread: a
-  protein whose header begins with `;` is joined to the one before, unless that ends in `*`.
+None.
 
 ## Rules that must always hold
 1. My protein is cut after every K or R that isn't followed by P, and nowhere else. With no missed
@@ -15,7 +14,7 @@
    upgraded while it waits.
 6. Nobody else sees my sequences or my results, and they're only mailed to my own address.
 7. Another lab's backlog doesn't keep my digest waiting until all of it is done.
-8. No file is searched that has a PIR header.
+8. No file is searched that has a PIR header, or a `;` line between two residues of one protein.
 
 ## Other rules
 The owner has decided these:
@@ -46,8 +45,11 @@ And these were chosen where the spec is silent:
   gets 400, and its digest stays as it is.
 - An uploaded file's lines may end in LF, CR LF or CR, in any mix.
 - In a FASTA file, a protein's name is its header's first word, of up to 1,000 bytes. Case, spaces,
-  blank lines, lines that begin with `;` and a final `*` are ignored. A protein with no residues is
-  refused.
+  blank lines and a final `*` are ignored. A protein with no residues is refused.
+- Only a `>` header begins another protein. So a `;` line between residues is the line at fault even
+  if those before it end in `*`.
+- A file with several mistakes is refused for the first that's met, reading from the top. A `;` line
+  is met as a mistake at the next line that has residues.
 - U and O are selenocysteine and pyrrolysine, and J weighs what I and L do. Trypsin cuts between K or
   R and an X.
 - In a list of masses, blank lines and lines that begin with `#` are ignored. A mass is over 0 and at

@@ -37,8 +37,11 @@ mass less the peptide's. `error_ppm` is rounded for display, and decides nothing
 | `missed_cleavages` | 0 to 9 |
 | `tolerance_ppm` | 0 to 100,000, with up to 3 decimals |
 
-A PIR file is refused, and has to be converted to FASTA. A header is PIR's if its name begins with
-`P1;`, `F1;`, `DL;`, `DC;`, `RL;`, `RC;`, `N1;`, `N3;` or `XX;`, in upper case.
+Two older forms of sequence file get a 400, with the line at fault:
+- A PIR file has to be converted to FASTA. A header is PIR's if its name begins with `P1;`, `F1;`,
+  `DL;`, `DC;`, `RL;`, `RC;`, `N1;`, `N3;` or `XX;`, in upper case.
+- A header has to begin with `>`. A line that begins with `;` is refused if it has residues of one
+  protein both before it and after it. Anywhere else it's a comment, and is ignored.
 
 | Route | What it does |
 |-|-|
@@ -87,7 +90,8 @@ The proofs take Stet's libraries at their word, including the store, sign-in and
   those or its files, or replace its outcome. Reading the settings from the form is only tested, and
   so is saving the files and the results and reading them back.
 - A job only searches sequences that have passed the running release's check of an upload. No
-  file passes that has a PIR header.
+  file passes that has a PIR header, or a `;` line between two residues of one protein. A refusal's
+  line and words are only tested, and so is that other names with a `;` and other `;` lines pass.
 
 **The emails**
 - Splitting results into parts loses no byte, repeats none, and cuts no line. That the longest row

@@ -299,6 +299,7 @@ table SequenceLine | text: Str {
   protein          | ">p\nLVNELTEFAK"
   many_matches     | ">p\n{"LVNELTEFAK".repeat(8)}\n>q\nK"
   header           | ">q"
+  pir_header       | ">P1;q"
   residues         | "GGK"
   comment          | "; a note"
   wrong            | "version 2"

@@ -89,7 +89,12 @@ proof fn earlier_entries_stay(lines: [[u8]], count: Int) {
 }
 
 // A protein whose lines are still being read.
-type Draft { protein: Protein, header_line: Int, has_stop: Bool = false }
+type Draft {
+  protein: Protein,
+  header_line: Int,
+  has_stop: Bool = false,
+  late_comment_line: Int? = none,  // the first ; line that came after a residue
+}
 
 // Calls `visit` with each protein and its index in turn, so that a large file's aren't all in
 // memory at once. Fails with a 400 at the first line that's wrong.
@@ -110,11 +115,17 @@ pub fn each_protein<E>(file: [u8], visit: fn(Int, Protein) fails E) {
 
     invariant every entry in entries_in(lines_of(file)[..line_number]) { not is_pir(entry.name) }
 
+    invariant not is_split(lines_of(file)[..line_number])
+    invariant has_late_comment(lines_of(file)[..line_number])
+      == (draft?.late_comment_line is not none)
+
     line_number += 1
     line = untrimmed.trim()
-    if line.is_empty() or line.starts_with(";") { continue }
+    if line.is_empty() { continue }
 
-    if line.strip_prefix(">") is some(header) {
+    if line.starts_with(";") {
+      if edit draft is some(current) { current.add_comment(line_number) }
+    } else if line.strip_prefix(">") is some(header) {
       if draft.take() is some(previous) {
         proof earlier_entries_stay(lines_of(file), line_number)
         visit(visited, previous.finish())
@@ -154,11 +165,24 @@ fn read_name(header: [u8], line_number: Int) -> Text {
   fail invalid(line_number, "a name has to be printable UTF-8")
 }
 
+fn Draft.add_comment(edit self, line_number: Int) {
+  if @late_comment_line is none and not @protein.sequence.is_empty() {
+    @late_comment_line = line_number
+  }
+}
+
 fn Draft.add_line(edit self, line: [u8], line_number: Int) {
   claim if succeeds {
     @protein.number == (old self).protein.number
       and @protein.name == (old self).protein.name
       and @protein.entry().letters == (old self).protein.entry().letters + letters_in(line)
+  }
+
+  if @late_comment_line is some(comment_line) and line.any(byte => byte.is_letter()) {
+    fail invalid(
+      comment_line,
+      "a header has to begin with >, and a comment can't be inside a sequence",
+    )
   }
 
   for at, byte in line {
