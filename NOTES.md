@@ -41,8 +41,6 @@ And these were chosen where the spec is silent:
 - A waiting digest whose files the running release would refuse fails with `unreadable_upload` when
   its turn comes, even if it also has too many matches. Its email has the refusal's words, and its
   files can still be downloaded. The server's own trouble, such as a full disk, is retried instead.
-- An upload is checked before its name is looked up. So a repeat of one that's no longer accepted
-  gets 400, and its digest stays as it is.
 - An uploaded file's lines may end in LF, CR LF or CR, in any mix.
 - In a FASTA file, a protein's name is its header's first word, of up to 1,000 bytes. Case, spaces,
   blank lines and a final `*` are ignored. A protein with no residues is refused.

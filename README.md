@@ -45,7 +45,7 @@ Two older forms of sequence file get a 400, with the line at fault:
 
 | Route | What it does |
 |-|-|
-| `PUT /digests/NAME` | Submits a digest (201). The same upload again gets 200 and isn't searched again, even if it failed. A different one gets 409 |
+| `PUT /digests/NAME` | Submits a digest (201). The same upload again gets 200 and isn't searched again, even if it failed, unless its files are now refused (400). A different one gets 409 |
 | `GET /digests/NAME` | Shows its `status` (waiting, done or failed) and its `email` (pending, sent or undeliverable) |
 | `GET /digests/NAME/matches`, `/sequences`, `/masses` | Downloads its results, or what was uploaded |
 | `GET /digests?from=&limit=` | Lists yours by name. Pass a page's `next` as `from` |

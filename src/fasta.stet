@@ -114,7 +114,6 @@ pub fn each_protein<E>(file: [u8], visit: fn(Int, Protein) fails E) {
     }
 
     invariant every entry in entries_in(lines_of(file)[..line_number]) { not is_pir(entry.name) }
-
     invariant not is_split(lines_of(file)[..line_number])
     invariant has_late_comment(lines_of(file)[..line_number])
       == (draft?.late_comment_line is not none)
