@@ -1,7 +1,11 @@
 # Notes
 
 ## Open questions about the spec
-None.
+- May an attachment be over `MAX_ATTACHMENT_BYTES` if it has only one row? A negative shift lets a
+  peptide of 100,000 residues match, and its row takes about 103,000 bytes, where the setting may be
+  as low as 30,000. For now that row gets an email to itself, so that the digest still finishes and
+  no match is left out. The other way is to raise the setting's minimum, which would stop a server
+  that has a lower one from starting.
 
 ## Rules that must always hold
 1. My protein is cut after every K or R that isn't followed by P, and nowhere else. With no missed
@@ -9,19 +13,28 @@ None.
 2. A peptide that's said to have m missed cleavages has exactly m sites inside it, and m is never
    over my limit.
 3. A peptide's mass is exactly its residues' masses plus one water.
-4. I'm told of every match within my tolerance, and of no other. Nothing is rounded to decide that.
+4. I'm told exactly once of each match of each allowed form, and of no other. A match is within my
+   tolerance, and nothing is rounded to decide that.
 5. Once my upload is accepted, I'm emailed how it came out, even if the server restarts, or is
-   upgraded while it waits.
+   upgraded while it waits, and however many forms it has.
 6. Nobody else sees my sequences or my results, and they're only mailed to my own address.
 7. Another lab's backlog doesn't keep my digest waiting until all of it is done.
 8. No file is searched that has a PIR header, or a `;` line between two residues of one protein.
+9. No form has more shifts than its residues or my limit allow.
+10. A row's expected mass is exactly its peptide's mass, plus the shifts that it lists, plus any
+    proton.
 
 ## Other rules
 The owner has decided these:
-- The tolerance is a share of the peptide's computed mass, and not of the observed one. A difference
-  of exactly the tolerance is a match.
-- Masses are monoisotopic, neutral and unmodified. So a researcher has to convert m/z values first,
-  and a peptide with an alkylated cysteine won't match.
+- The tolerance is a share of a form's expected mass, and not of the observed one. A difference of
+  exactly the tolerance is a match.
+- Masses are monoisotopic, and either neutral or MH+. A researcher has to convert any other ion's.
+- A modification's letter stands only for itself, even I, J and L. Modifications never change where
+  trypsin cuts.
+- A letter that's in both lists of modifications is a mistake in `variable_modifications`.
+- An upload is only the same as an earlier one if its modifications and their letters are in the
+  same order. A default equals the same value written out.
+- Digests from before there were modifications have the default settings.
 - A peptide with a B, an X or a Z has no mass, and matches nothing. The rest of its protein is still
   searched.
 - A lab is the domain of a researcher's email address, whatever its case and its Unicode or xn--
@@ -53,8 +66,16 @@ And these were chosen where the spec is silent:
 - In a list of masses, blank lines and lines that begin with `#` are ignored. A mass is over 0 and at
   most 1,000,000 daltons. One with a digit other than 0 past its sixth decimal is refused, and not
   rounded.
-- A peptide is listed once for each place that it occurs and each observation that it matches, even
-  if two observations are equal. Rows are in order of protein, position and observed mass.
+- A shift's number is read as a mass's is, so `C+.5` and `C+5e1` are taken. It's always shown with
+  six decimals, so a summary and an email give `M+16` as `M+16.000000`.
+- A list of modifications that has only spaces is empty. One with nothing before or after a comma is
+  refused.
+- A setting that's sent as a file is refused. An unknown field is named before any other mistake in
+  the form's fields.
+- A form is listed once for each place that its peptide occurs and each observation that it matches,
+  even if two observations are equal. Rows are in order of protein, position, each variable
+  modification's count in turn, and observed mass.
+- The two extra columns are there whenever a modification is given, even if no form can carry it.
 - A protein's name that a spreadsheet could run as a formula gets a `'` before it in the results.
 - A digest's name is 1 to 80 ASCII letters, digits, hyphens, underscores and dots.
 - A researcher can keep 10,000 digests, until they delete them or leave. An upload that's over their
