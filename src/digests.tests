@@ -106,6 +106,28 @@ test "a bad upload is refused, with the field at fault" with scenarios {
   })
 }
 
+test "a field that the search would ignore is refused, and named" with scenarios {
+  with_server(() => {
+    (ann, form) = (sign_up("ann"), Form {})
+    for field in ["fixed_modification", "Masses", "é <b>"] {
+      as_text = put_parts(ann, "gel", form.parts() + [:field(field, "")])
+      as_file = put_parts(ann, "gel", form.parts() + [:file(field, "a.txt", "text/plain", "1")])
+      for reply in [as_text, as_file] {
+        expect refused_field(reply) == field
+        expect reply.text_at("message") == "{field}: isn't a field of an upload"
+      }
+    }
+
+    for field in ["missed_cleavages", "tolerance_ppm"] {
+      reply = put_parts(ann, "gel", form.parts() + [:file(field, "a.txt", "text/plain", "1")])
+      expect refused_field(reply) == field
+      expect refused_field(put_parts(ann, "gel", form.parts() + [:field(field, "1")])) == field
+    }
+
+    expect ann.get("/digests").int_at("digests.size") == 0
+  })
+}
+
 test "a name may have 80 characters, of every kind that's allowed" with scenarios {
   with_server(() => {
     (ann, name) = (sign_up("ann"), "Az09-_.".pad_end(80, 'n'))

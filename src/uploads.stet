@@ -19,7 +19,31 @@ pub fn check_name(name: Str) {
   )
 }
 
+const file_fields: List<Text> = ["sequences", "masses"]
+const setting_fields: List<Text> = ["missed_cleavages", "tolerance_ppm"]
+
+// A setting that was misspelled or sent as a file would otherwise silently give the wrong search.
+fn check_field_names(form: multipart.Form) {
+  for (field, _) in form.fields.all {
+    if not setting_fields.has(field) and not file_fields.has(field) { fail unknown_field(field) }
+  }
+
+  for file in form.files {
+    field = file.header.field_name
+    if setting_fields.has(field) {
+      fail error.with_field(error.bad_request("has to be text, and not a file"), field)
+    }
+
+    if not file_fields.has(field) { fail unknown_field(field) }
+  }
+}
+
+fn unknown_field(field: Str) -> error.Error {
+  error.with_field(error.bad_request("isn't a field of an upload"), field)
+}
+
 pub fn read(form: multipart.Form) -> Upload {
+  check_field_names(form)
   missed_cleavages = error.check_field(
     "missed_cleavages",
     parse_missed_cleavages(form.fields.get("missed_cleavages")),
