@@ -2,8 +2,8 @@
 
 pub data Part { start: Size, end: Size }
 
-// Splits `file[from..]` at the ends of lines, none of which may be longer than `max_bytes`. If it's
-// empty, there's still one part.
+// Splits `file[from..]` at the ends of lines. A line that's longer than `max_bytes` gets a part to
+// itself. If there are no lines, there's still one part.
 pub fn split(file: [u8], from: Size, max_bytes: Size) -> List<Part> {
   require from <= file.size
 
@@ -13,13 +13,21 @@ pub fn split(file: [u8], from: Size, max_bytes: Size) -> List<Part> {
     result[i].start == result[i - 1].end and file.get(result[i].start - 1) == some('\n')
   }
 
-  claim every part in result { 0 <= part.end - part.start <= max_bytes }
+  // Only a part of one line can be too large.
+  claim every part in result {
+    part.start <= part.end <= file.size
+      and (part.end - part.start <= max_bytes
+        or every at in part.start..part.end - 1 { file[at] != '\n' })
+  }
 
   var parts = List<Part>(), start = from
   while file.size - start > max_bytes {
-    line_end = file[start..start + max_bytes].find_last('\n') else panic("a line fits in a part")
-    parts.push(Part { start, end: start + line_end + 1 })
-    start += line_end + 1
+    rest = file[start..]
+    line_end = rest[..max_bytes].find_last('\n') else rest.find_or_end('\n')
+    end = start + line_end + 1
+    if end >= file.size { break }
+    parts.push(Part { start, end })
+    start = end
   }
 
   parts.push(Part { start, end: file.size })
