@@ -133,8 +133,10 @@ fn work_on(ticket: Ticket, operator: Operator) {
     any Upload.check_files(checked) returned _ { checked.sequences == sequences }
   }
 
-  claim before save_results(saved_for, _, results) {
-    saved_for == ticket and any search.run(_, _, _, _) returned found { found == results }
+  claim before save_results(saved_for, _, saved_settings, results) {
+    saved_for == ticket and any search.run(_, _, settings, _) returned found {
+      settings == saved_settings and found == results
+    }
   }
 
   inputs = store.read_state(database.state(), state => inputs_for(state, ticket)) else return
@@ -149,7 +151,7 @@ fn work_on(ticket: Ticket, operator: Operator) {
   if not is_waiting(database.state(), ticket) { return }
   results = computed else fail error.unavailable("the search was interrupted")
 
-  save_results(ticket, operator, results) catch e {
+  save_results(ticket, operator, inputs.settings, results) catch e {
     if e.client_code() != "over_quota" { fail e }
     save_failure(ticket, operator, :over_quota)
   }
@@ -169,9 +171,15 @@ fn check_and_search(inputs: Inputs, max_bytes: Size) -> search.Results uses noth
   }
 }
 
-fn save_results(ticket: Ticket, operator: Operator, results: search.Results) {
-  room = deployment.get().max_attachment_bytes - search.header.size
-  row_parts = parts.split(results.csv, search.header.size, room)
+fn save_results(
+  ticket: Ticket,
+  operator: Operator,
+  settings: search.Settings,
+  results: search.Results,
+) {
+  header_size = settings.header().size
+  room = deployment.get().max_attachment_bytes - header_size
+  row_parts = parts.split(results.csv, header_size, room)
   var at: Size = 0
   attachments.create(
     rules.no_caller(),

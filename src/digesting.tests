@@ -12,7 +12,7 @@ test "a digest is done in the background, and its results can be downloaded" wit
     expect reply.text_at("status") == "done"
     expect reply.json_at("counts")
       == `{"proteins":1,"peptides":5,"ambiguous_peptides":2,"matches":1}`
-    expect ann.get("/digests/gel/matches").body == search.header + scenes.albumin_row
+    expect ann.get("/digests/gel/matches").body == search.plain_header + scenes.albumin_row
     expect sign_up("bo").get("/digests/gel/matches").status() == 404
   })
 }
@@ -291,7 +291,7 @@ test "a digest that had finished keeps its results, though its file would now be
     expect ann.get("/digests/gel").text_at("status") == "done"
     expect ann.get("/digests/gel/sequences").body == form.sequences
     expect ann.get("/digests/gel/matches").body
-      == search.header + "first,1,4,13,LVNELTEFAK,0,1162623389,1,1162623389,0,0.000\r\n"
+      == search.plain_header + "first,1,4,13,LVNELTEFAK,0,1162623389,1,1162623389,0,0.000\r\n"
   })
 }
 
@@ -361,7 +361,7 @@ test "whatever fails in the server, only an unreadable digest fails as one, and 
     expect delivered(ann, "bad") == "sent" and delivered(ann, "good") == "sent"
     expect ann.get("/digests/bad").text_at("failure") == "unreadable_upload"
     expect since.outgoing_calls("MAIL").any(email => email.contains("masses: line 2: "))
-    expect ann.get("/digests/good/matches").body == search.header + scenes.albumin_row
+    expect ann.get("/digests/good/matches").body == search.plain_header + scenes.albumin_row
   })
 }
 

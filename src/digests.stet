@@ -42,6 +42,7 @@ data Summary is Json {
   submitted_at: Moment,
   missed_cleavages: Int,
   tolerance_ppm: Tolerance,
+  ion: Text,
   status: Status = :waiting,
   counts: search.Counts? = none,
   failure: Text? = none,
@@ -49,11 +50,13 @@ data Summary is Json {
 }
 
 fn summary(name: Str, digest: Digest) -> Summary {
+  chemistry = digest.settings.chemistry
   asked = Summary {
     name,
     submitted_at: digest.submitted_at,
     missed_cleavages: digest.settings.missed_cleavages,
     tolerance_ppm: digest.settings.tolerance,
+    ion: chemistry.ion.label,
     email: digest.delivery,
   }
 

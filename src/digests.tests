@@ -90,6 +90,10 @@ test "a bad upload is refused, with the field at fault" with scenarios {
       expect refused_field(submit(ann, "gel", Form { tolerance_ppm })) == "tolerance_ppm"
     }
 
+    for ion in ["MH2+", "mh+", "MH", "protonated"] {
+      expect refused_field(submit(ann, "gel", Form { more: [("ion", ion)] })) == "ion"
+    }
+
     form = Form {}
     for at, field in ["sequences", "masses", "missed_cleavages", "tolerance_ppm"] {
       var parts = form.parts()
@@ -201,7 +205,7 @@ test "a digest never gets the results of a deleted one that had its name" with s
       expect delivered(ann, "gel") == "sent"
     })
 
-    expect ann.get("/digests/gel/matches").body == search.header
+    expect ann.get("/digests/gel/matches").body == search.plain_header
     expect since.outgoing_calls("MAIL").count(email => email.contains("gel: 0 matches")) == 1
   })
 }

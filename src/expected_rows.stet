@@ -30,7 +30,7 @@ proof fn entry_gives_protein(protein: Protein) {
 // These are the peptides of `trypsin.digest`, whose own claims say which those are.
 spec fn protein_rows(protein: Protein, observations: Observations, settings: Settings) -> [u8] {
   peptides = known_peptides(protein, settings) else return []
-  peptides.flat_map(peptide => peptide_rows(protein, peptide, observations, settings.tolerance))
+  peptides.flat_map(peptide => peptide_rows(protein, peptide, observations, settings))
 }
 
 // A peptide has a row for each observation that it matches, lightest first, unless it has no mass.
@@ -38,21 +38,31 @@ spec fn peptide_rows(
   protein: Protein,
   peptide: Peptide,
   observations: Observations,
-  tolerance: Tolerance,
+  settings: Settings,
 ) -> [u8] {
   sequence = residues_of(protein, peptide)
   if sequence.any(residue => residue.letter is 'B' | 'X' | 'Z') { return [] }
   mass = sequence.sum(residue => residue.mass else 0) + residues.water
+  expected = mass + (if settings.chemistry.ion is :protonated { 1_007_276 } else { 0 })
   observations.by_mass
-    .filter(observation => matching.is_match(observation.mass, mass, tolerance))
-    .flat_map(observation => row(protein, peptide, mass, observation))
+    .filter(observation => matching.is_match(observation.mass, expected, settings.tolerance))
+    .flat_map(
+      observation => row(protein, peptide, mass, expected, observation)
+        + row_end(settings.chemistry, expected)
+    )
 }
 
 // Its cells are in the order of `header`.
-spec fn row(protein: Protein, peptide: Peptide, mass: Int, observation: Observation) -> [u8] {
-  if not (0 < mass <= Int.max_value()) { return [] }
+spec fn row(
+  protein: Protein,
+  peptide: Peptide,
+  mass: Int,
+  expected: Int,
+  observation: Observation,
+) -> [u8] {
+  if not (0 < expected <= Int.max_value()) { return [] }
   name = known_name_cell(protein) else return []
-  ppm = known_ppm_cell(observation, mass) else return []
+  ppm = known_ppm_cell(observation, expected) else return []
   cell(name.bytes)
     + number_cell(protein.number)
     + number_cell(peptide.start + 1)
@@ -62,9 +72,13 @@ spec fn row(protein: Protein, peptide: Peptide, mass: Int, observation: Observat
     + number_cell(mass)
     + number_cell(observation.number)
     + number_cell(observation.mass)
-    + number_cell(observation.mass - mass)
+    + number_cell(observation.mass - expected)
     + ppm.bytes
-    + ['\r', '\n']
+}
+
+spec fn row_end(chemistry: Chemistry, expected: Int) -> [u8] {
+  if chemistry.ion is :neutral { return ['\r', '\n'] }
+  [',', ','] + signed_decimal(expected) + ['\r', '\n']
 }
 
 spec fn cell(text: [u8]) -> [u8] { text + [','] }

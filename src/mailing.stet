@@ -9,6 +9,7 @@ import server/saved_state { Operator, Tx }
 import server/store
 import ./access { Ticket }
 import ./copies
+import ./forms { Chemistry }
 import ./outbox { Message }
 import ./search
 import ./state { Digest, Failure, Report, State, database }
@@ -144,16 +145,18 @@ fn results_message(name: Str, digest: Digest, report: Report, rows: [u8]) -> Mes
       smtp.Attachment {
         name: "{name}{suffix}.csv",
         media_type: "text/csv",
-        bytes: concat([search.header, rows]),
+        bytes: concat([digest.settings.header(), rows]),
       },
     ],
   }
 }
 
 fn results_text(name: Str, settings: search.Settings, counts: search.Counts) -> Text {
+  chemistry = settings.chemistry
   """
     Your digest {name} is done. Its matches are attached.
 
+    Ion: {chemistry.ion.label}
     Missed cleavages: at most {settings.missed_cleavages}
     Tolerance: {settings.tolerance.text().without_trailing_zeros()} ppm
     Proteins: {counts.proteins}
@@ -161,9 +164,30 @@ fn results_text(name: Str, settings: search.Settings, counts: search.Counts) -> 
     Peptides that have a B, an X or a Z, and so can't match: {counts.ambiguous_peptides}
     Matches: {counts.matches}
 
-    Positions count from 1. Masses are neutral and monoisotopic, in microdaltons.
-    An error is the observed mass less the peptide's.
+    Positions count from 1. {about_masses(chemistry)}
 
+    """
+}
+
+fn about_masses(chemistry: Chemistry) -> Text {
+  if chemistry.is_plain() {
+    return """
+      Masses are neutral and monoisotopic, in microdaltons.
+      An error is the observed mass less the peptide's.
+      """
+  }
+
+  proton = match chemistry.ion {
+    :neutral => ""
+    :protonated => " and a proton"
+  }
+
+  """
+    Masses are monoisotopic, in microdaltons.
+    mass_uda is the peptide's neutral mass, without modifications.
+    expected_uda is that plus the row's modifications{proton}, and is {chemistry.ion.label}.
+    observed_uda is your mass as you uploaded it, and was taken to be {chemistry.ion.label}.
+    An error is the observed mass less the expected one.
     """
 }
 

@@ -25,7 +25,7 @@ test "the matches are emailed once, to their researcher alone" with scenarios {
     [email] = since.outgoing_calls("MAIL ann@example.com") else panic("it went to someone else")
     expect email.header("subject") == "Digest gel: 1 match"
     expect email.contains("Tolerance: 10 ppm") and email.contains("Peptides: 5")
-    expect attachment(email, "gel.csv") == search.header + albumin_row
+    expect attachment(email, "gel.csv") == search.plain_header + albumin_row
     expect not since.was_logged("LVNELTEFAK")
   })
 }
@@ -47,6 +47,30 @@ test "an email gives the digest's own settings and counts" with scenarios {
   })
 }
 
+test "an email says what its masses are" with scenarios {
+  with_server(() => {
+    ann = sign_up("ann")
+    since = checkpoint()
+    for at, ion in ["neutral", "MH+"] {
+      expect submit(ann, "gel{at}", Form { more: [("ion", ion)] }).status() == 201
+      expect delivered(ann, "gel{at}") == "sent"
+    }
+
+    [neutral, protonated] = since.outgoing_calls("MAIL") else panic("there weren't two")
+    expect neutral.body.contains("Ion: neutral\n") and neutral.body.contains("""
+      Positions count from 1. Masses are neutral and monoisotopic, in microdaltons.
+      An error is the observed mass less the peptide's.
+      """)
+    expect protonated.body.contains("Ion: MH+\n") and protonated.body.contains("""
+      Positions count from 1. Masses are monoisotopic, in microdaltons.
+      mass_uda is the peptide's neutral mass, without modifications.
+      expected_uda is that plus the row's modifications and a proton, and is MH+.
+      observed_uda is your mass as you uploaded it, and was taken to be MH+.
+      An error is the observed mass less the expected one.
+      """)
+  })
+}
+
 test "a digest that matches nothing, or fails, is emailed too" with scenarios {
   with_settings(["MAX_RESULTS_BYTES=1000"], () => {
     ann = sign_up("ann")
@@ -58,7 +82,7 @@ test "a digest that matches nothing, or fails, is emailed too" with scenarios {
 
     [blank, wide] = since.outgoing_calls("MAIL ann@example.com") else panic("there weren't two")
     expect blank.header("subject") == "Digest blank: 0 matches"
-    expect attachment(blank, "blank.csv") == search.header
+    expect attachment(blank, "blank.csv") == search.plain_header
     expect wide.header("subject") == "Digest wide failed" and wide.contains("too many matches")
   })
 }
@@ -89,18 +113,21 @@ test "every failure's email says that the name has to be freed or changed" (fail
 const small_emails = "MAX_ATTACHMENT_BYTES=30000"
 
 test "large results are split over several emails, and no match is left out" with scenarios {
+  (ion, mass, header) =
+    each(("neutral", "1162.62", search.plain_header), ("MH+", "1163.63", scenes.wide_header))
+  form = Form { masses: "{mass}\n".repeat(1_000), more: [("ion", ion)] }
   with_settings([small_emails], () => {
     ann = sign_up("ann")
     since = checkpoint()
-    expect submit(ann, "gel", Form { masses: "1162.62\n".repeat(1_000) }).status() == 201
+    expect submit(ann, "gel", form).status() == 201
     expect delivered(ann, "gel") == "sent"
 
-    var joined = Text(search.header)
+    var joined = Text(header)
     for at, email in since.outgoing_calls("MAIL ann@example.com") {
       expect email.header("subject") == "Digest gel: 1,000 matches (part {at + 1} of 3)"
       part = attachment(email, "gel-part{at + 1}.csv")
       expect part.size <= 30_000
-      joined.add(part.strip_prefix(search.header) else panic("each part has the header"))
+      joined.add(part.strip_prefix(header) else panic("each part has the header"))
     }
 
     expect joined.lines().size == 1_001 and joined == ann.get("/digests/gel/matches").body

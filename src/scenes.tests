@@ -50,6 +50,7 @@ pub data Form {
   masses: Text = "1162.62\n500\n",
   missed_cleavages: Text = "1",
   tolerance_ppm: Text = "10",
+  more: List<(Text, Text)> = [],  // other fields, and their values
 }
 
 pub fn put_parts(client: TestClient, name: Str, parts: [multipart.Part]) -> Reply {
@@ -59,17 +60,33 @@ pub fn put_parts(client: TestClient, name: Str, parts: [multipart.Part]) -> Repl
 }
 
 pub fn Form.parts(self) -> List<multipart.Part> {
-  [
+  var parts: List<multipart.Part> = [
     :file("sequences", "proteins.fasta", "text/plain", @sequences),
     :file("masses", "masses.txt", "text/plain", @masses),
     :field("missed_cleavages", @missed_cleavages),
     :field("tolerance_ppm", @tolerance_ppm),
   ]
+
+  for (field, value) in @more { parts.push(:field(field, value)) }
+  parts
 }
 
 pub fn submit(client: TestClient, name: Str, form: Form = Form {}) -> Reply {
   put_parts(client, name, form.parts())
 }
+
+// A form with one protein, named a, and no missed cleavages. Spaces separate the masses.
+pub fn one_protein(sequence: Str, masses: Str, more: [(Text, Text)] = []) -> Form {
+  Form {
+    sequences: ">a\n{sequence}",
+    masses: masses.replace(" ", "\n"),
+    missed_cleavages: "0",
+    more,
+  }
+}
+
+// The header of a search that has a modification or an ion.
+pub const wide_header = "protein,protein_number,start,end,peptide,missed_cleavages,mass_uda,observation_number,observed_uda,error_uda,error_ppm,modifications,expected_uda\r\n"
 
 // The one match of the default form.
 pub const albumin_row = "albumin,1,3,12,LVNELTEFAK,0,1162623389,1,1162620000,-3389,-2.915\r\n"

@@ -3,6 +3,7 @@ part expected_rows
 
 import csv
 import ./fasta { Protein }
+import ./forms { Chemistry }
 import ./matching { Observation, Observations, Ppm, Tolerance }
 import ./residues
 import ./trypsin { Peptide }
@@ -11,7 +12,11 @@ pub const max_missed_cleavages = 9
 pub type MissedCleavages = Int where 0 <= it <= max_missed_cleavages
 
 // What the researcher chose.
-pub data Settings { missed_cleavages: MissedCleavages, tolerance: Tolerance }
+pub data Settings {
+  missed_cleavages: MissedCleavages,
+  tolerance: Tolerance,
+  chemistry: Chemistry = Chemistry {},
+}
 
 // `peptides` includes the `ambiguous_peptides`, which have a B, an X or a Z, and so no mass.
 pub data Counts {
@@ -24,7 +29,12 @@ pub data Counts {
 // `csv` is the header, and then a line for each match.
 pub data Results { csv: Text, counts: Counts }
 
-pub const header = "protein,protein_number,start,end,peptide,missed_cleavages,mass_uda,observation_number,observed_uda,error_uda,error_ppm\r\n"
+pub const plain_header = "protein,protein_number,start,end,peptide,missed_cleavages,mass_uda,observation_number,observed_uda,error_uda,error_ppm\r\n"
+
+pub fn Settings.header(self) -> Text {
+  if @chemistry.is_plain() { return plain_header }
+  "{plain_header.trim_suffix("\r\n")},modifications,expected_uda\r\n"
+}
 
 pub data TooManyMatches {}
 
@@ -33,14 +43,16 @@ pub fn run(fasta_file: [u8], masses: [Int], settings: Settings, max_bytes: Size)
   // Every match of every peptide of every protein has its row, in order, and there are no others.
   claim if succeeds {
     result.csv.bytes
-      == header.bytes + file_rows(fasta.entries(fasta_file), Observations(masses), settings)
+      == settings.header().bytes
+        + file_rows(fasta.entries(fasta_file), Observations(masses), settings)
   }
 
   observations = Observations(masses)
-  var results = Results { csv: header, counts: Counts {} }
+  var results = Results { csv: settings.header(), counts: Counts {} }
   fasta.each_protein(fasta_file, (at, protein) => {
     invariant results.csv.bytes
-      == header.bytes + file_rows(fasta.entries(fasta_file)[..at], observations, settings)
+      == settings.header().bytes
+        + file_rows(fasta.entries(fasta_file)[..at], observations, settings)
 
     prove protein.number == at + 1 and protein.entry() == fasta.entries(fasta_file)[at]
     proof entry_gives_protein(protein)
@@ -66,10 +78,9 @@ fn add_protein(
   peptides = trypsin.digest(protein.sequence, settings.missed_cleavages)
   for at, peptide in peptides {
     invariant results.csv.bytes
-      == earlier
-        + peptides[..at].flat_map(it => peptide_rows(protein, it, observations, settings.tolerance))
+      == earlier + peptides[..at].flat_map(it => peptide_rows(protein, it, observations, settings))
 
-    add_peptide(edit results, protein, peptide, observations, settings.tolerance, max_bytes)
+    add_peptide(edit results, protein, peptide, observations, settings, max_bytes)
   }
 }
 
@@ -78,12 +89,12 @@ fn add_peptide(
   protein: Protein,
   peptide: Peptide,
   observations: Observations,
-  tolerance: Tolerance,
+  settings: Settings,
   max_bytes: Size,
 ) {
   claim if succeeds {
     results.csv.bytes
-      == (old results).csv.bytes + peptide_rows(protein, peptide, observations, tolerance)
+      == (old results).csv.bytes + peptide_rows(protein, peptide, observations, settings)
   }
 
   results.counts.peptides += 1
@@ -92,30 +103,41 @@ fn add_peptide(
     return
   }
 
-  for observation in observations.matching(mass, tolerance) {
+  expected = mass + settings.chemistry.ion.mass
+  for observation in observations.matching(expected, settings.tolerance) {
     results.counts.matches += 1
-    add_row(edit results.csv, protein, peptide, mass, observation)
+    add_row(edit results.csv, protein, peptide, mass, expected, observation)
+    end_row(edit results.csv, settings.chemistry, expected)
     if results.csv.size > max_bytes { fail TooManyMatches {} }
   }
 }
 
+// Writes the cells that every search has.
 fn add_row(
   edit rows: Text,
   protein: Protein,
   peptide: Peptide,
   mass: Int,
+  expected: Int,
   observation: Observation,
 ) {
-  proved require mass > 0
-  claim rows.bytes == (old rows).bytes + row(protein, peptide, mass, observation)
+  proved require expected > 0
+  claim rows.bytes == (old rows).bytes + row(protein, peptide, mass, expected, observation)
 
   letters = residues.spell(protein.sequence[peptide.start..peptide.end])
-  difference = observation.mass - mass
+  difference = observation.mass - expected
 
   // Biologists count positions from 1, and include the last.
   rows.add("{name_cell(protein.name)},{protein.number},{peptide.start + 1},{peptide.end},")
   rows.add("{letters},{peptide.missed_cleavages},{mass},")
-  rows.add("{observation.number},{observation.mass},{difference},{ppm_cell(observation, mass)}\r\n")
+  rows.add("{observation.number},{observation.mass},{difference},{ppm_cell(observation, expected)}")
+}
+
+fn end_row(edit rows: Text, chemistry: Chemistry, expected: Int) {
+  claim rows.bytes == (old rows).bytes + row_end(chemistry, expected)
+
+  if not chemistry.is_plain() { rows.add(",,{expected}") }
+  rows.add("\r\n")
 }
 
 // This is rounded, but it's only shown, and decides nothing.

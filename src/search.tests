@@ -2,8 +2,8 @@ import random
 
 const roomy = 1 << 30
 
-fn rows_of(results: Results) -> List<Text> {
-  rows = results.csv.strip_prefix(header) else panic("it starts with the header")
+fn rows_of(results: Results, settings: Settings = exact) -> List<Text> {
+  rows = results.csv.strip_prefix(settings.header()) else panic("it starts with the header")
   rows.lines().map(line => Text(line))
 }
 
@@ -20,14 +20,14 @@ test "each match has its position and its error" {
 
 // The other tests and the claims take the header from the code.
 test "the header names a row's cells in their order" {
-  expect header.replace(",", " ")
+  expect plain_header.replace(",", " ")
     == "protein protein_number start end peptide missed_cleavages mass_uda observation_number observed_uda error_uda error_ppm\r\n"
 }
 
 const exact = Settings { missed_cleavages: 0, tolerance: 0 }
 const glycine = 75_032_029
 
-expect run(">p\nA", [glycine], exact, roomy).csv == header
+expect run(">p\nA", [glycine], exact, roomy).csv == plain_header
 
 test "a protein's name can't add a column or run as a formula" {
   expect rows_of(run(">=a,b\nG", [glycine], exact, roomy))[0].starts_with(`"'=a,b",1,1,1,G,`)
@@ -61,6 +61,10 @@ fn model_cuts_before(protein: [Letter], at: Int) -> Bool {
 }
 
 fn model_mass(peptide: [Letter]) -> Int { peptide.sum(letter => letter.mass) + 18_010_565 }
+
+fn model_proton(settings: Settings) -> Int {
+  if settings.chemistry.ion is :protonated { 1_007_276 } else { 0 }
+}
 
 fn model_text(peptide: [Letter]) -> Text { peptide.map(letter => letter.letter).join("") }
 
@@ -97,10 +101,14 @@ fn model(proteins: [List<Letter>], masses: [Int], settings: Settings) -> (List<T
 
         mass = model_mass(peptide)
         place = "p,{index + 1},{start + 1},{end},{model_text(peptide)},{missed},{mass}"
+        expected = mass + model_proton(settings)
+        more = if model_proton(settings) == 0 { "" } else { ",,{expected}" }
         for (observed, number) in lightest_first {
-          difference = observed - mass
-          if i128(difference.abs()) * 1_000_000_000 <= i128(settings.tolerance.units) * mass {
-            rows.push("{place},{number},{observed},{difference},{model_ppm(difference, mass)}")
+          difference = observed - expected
+          if i128(difference.abs()) * 1_000_000_000 <= i128(settings.tolerance.units) * expected {
+            rows.push(
+              "{place},{number},{observed},{difference},{model_ppm(difference, expected)}{more}"
+            )
           }
         }
       }
@@ -113,7 +121,7 @@ fn model(proteins: [List<Letter>], masses: [Int], settings: Settings) -> (List<T
 
 // The masses on each side of each edge of the tolerance.
 fn edge_masses(peptide: [Letter], settings: Settings) -> List<Int> {
-  mass = model_mass(peptide)
+  mass = model_mass(peptide) + model_proton(settings)
   edge = Int(i128(mass) * settings.tolerance.units / 1_000_000_000)
   [mass + edge + 1, mass + edge, mass - edge, mass - edge - 1]
 }
@@ -123,7 +131,7 @@ fn compare_with_model(proteins: [List<Letter>], masses: [Int], settings: Setting
   file = proteins.map(protein => ">p\n{model_text(protein)}").join("\n")
   results = run(file, masses, settings, roomy)
   (rows, counts) = model(proteins, masses, settings)
-  expect rows_of(results) == rows
+  expect rows_of(results, settings) == rows
   expect results.counts == counts
   rows
 }

@@ -2,6 +2,7 @@
 import error
 import multipart
 import ./fasta
+import ./forms { Chemistry, Ion }
 import ./mass_list
 import ./matching { Ppm, Tolerance }
 import ./search { MissedCleavages }
@@ -20,7 +21,7 @@ pub fn check_name(name: Str) {
 }
 
 const file_fields: List<Text> = ["sequences", "masses"]
-const setting_fields: List<Text> = ["missed_cleavages", "tolerance_ppm"]
+const setting_fields: List<Text> = ["missed_cleavages", "tolerance_ppm", "ion"]
 
 // A setting that was misspelled or sent as a file would otherwise silently give the wrong search.
 fn check_field_names(form: multipart.Form) {
@@ -57,8 +58,24 @@ pub fn read(form: multipart.Form) -> Upload {
   Upload {
     sequences: file_in(form, "sequences"),
     masses: file_in(form, "masses"),
-    settings: search.Settings { missed_cleavages, tolerance },
+    settings: search.Settings { missed_cleavages, tolerance, chemistry: read_chemistry(form) },
   }
+}
+
+// A field that's left out or empty has its default.
+fn read_chemistry(form: multipart.Form) -> Chemistry {
+  var chemistry = Chemistry {}
+  if filled_in(form, "ion") is some(text) {
+    ion = Ion.all.first_where(it => it.label == text)
+    chemistry.ion = error.check_field("ion", ion, "has to be neutral or MH+")
+  }
+
+  chemistry
+}
+
+fn filled_in(form: multipart.Form, field: Str) -> Str? {
+  text = try form.fields.get(field)
+  if text.is_empty() { none } else { text }
 }
 
 fn parse_missed_cleavages(text: Str?) -> MissedCleavages? {
