@@ -13,6 +13,7 @@ import ./access { Viewer }
 import ./copies
 import ./digesting
 import ./matching { Tolerance }
+import ./modifications
 import ./search
 import ./state { Delivery, Digest, Failure, State, database }
 import ./uploads
@@ -43,6 +44,7 @@ data Summary is Json {
   missed_cleavages: Int,
   tolerance_ppm: Tolerance,
   ion: Text,
+  fixed_modifications: List<Text>,
   status: Status = :waiting,
   counts: search.Counts? = none,
   failure: Text? = none,
@@ -57,6 +59,7 @@ fn summary(name: Str, digest: Digest) -> Summary {
     missed_cleavages: digest.settings.missed_cleavages,
     tolerance_ppm: digest.settings.tolerance,
     ion: chemistry.ion.label,
+    fixed_modifications: modifications.labels(chemistry.fixed),
     email: digest.delivery,
   }
 

@@ -110,6 +110,35 @@ test "a bad upload is refused, with the field at fault" with scenarios {
   })
 }
 
+test "a wrong modification is refused, and quoted" with scenarios {
+  with_server(() => {
+    (ann, field) = (sign_up("ann"), "fixed_modifications")
+    since = checkpoint()
+    for wrong in [
+      "C57.02",
+      "c+57.02",
+      "X+1",
+      "C+0",
+      "G-50.000001",
+      "C+57.0214641",
+      "CC+1",
+      `é"+1`,
+    ] {
+      reply = submit(ann, "gel", Form { more: [(field, "W+1, {wrong} ,Y+1")] })
+      expect refused_field(reply) == field
+      expect reply.text_at("message").starts_with("{field}: \"{wrong}\" ")
+      expect reply.text_at("error") == submit(ann, "gel", Form { masses: "x" }).text_at("error")
+    }
+
+    reply = submit(ann, "gel", Form { more: [(field, "CC+1")] })
+    expect reply.text_at("message")
+      == `fixed_modifications: "CC+1" has a letter that's already been given`
+    expect not since.was_logged("CC+1")
+    expect ann.get("/digests").int_at("digests.size") == 0
+    expect submit(ann, "gel", Form { more: [(field, "G-50,N+5000")] }).status() == 201
+  })
+}
+
 test "a field that the search would ignore is refused, and named" with scenarios {
   with_server(() => {
     (ann, form) = (sign_up("ann"), Form {})

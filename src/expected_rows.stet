@@ -43,16 +43,16 @@ spec fn peptide_rows(
   sequence = residues_of(protein, peptide)
   if sequence.any(residue => residue.letter is 'B' | 'X' | 'Z') { return [] }
   mass = sequence.sum(residue => residue.mass else 0) + residues.water
-  expected = mass + (if settings.chemistry.ion is :protonated { 1_007_276 } else { 0 })
+  expected = mass + settings.chemistry.common_shift(sequence)
   observations.by_mass
     .filter(observation => matching.is_match(observation.mass, expected, settings.tolerance))
     .flat_map(
       observation => row(protein, peptide, mass, expected, observation)
-        + row_end(settings.chemistry, expected)
+        + row_end(settings.chemistry, sequence, expected)
     )
 }
 
-// Its cells are in the order of `header`.
+// Its cells are in the order of `plain_header`.
 spec fn row(
   protein: Protein,
   peptide: Peptide,
@@ -76,9 +76,10 @@ spec fn row(
     + ppm.bytes
 }
 
-spec fn row_end(chemistry: Chemistry, expected: Int) -> [u8] {
-  if chemistry.ion is :neutral { return ['\r', '\n'] }
-  [',', ','] + signed_decimal(expected) + ['\r', '\n']
+spec fn row_end(chemistry: Chemistry, sequence: [Residue], expected: Int) -> [u8] {
+  if chemistry.ion is :neutral and chemistry.fixed.is_empty() { return ['\r', '\n'] }
+  listed = known_modifications_cell(chemistry, sequence) else return []
+  [','] + cell(listed.bytes) + signed_decimal(expected) + ['\r', '\n']
 }
 
 spec fn cell(text: [u8]) -> [u8] { text + [','] }
@@ -91,7 +92,7 @@ spec fn residues_of(protein: Protein, peptide: Peptide) -> [residues.Residue] {
 }
 
 // To a proof, each of these is none only if its call never returns, and then nor does the search.
-// The two cells' texts are only tested.
+// The three cells' texts are only tested.
 
 fn known_peptides(protein: Protein, settings: Settings) -> List<Peptide>? {
   trypsin.digest(protein.sequence, settings.missed_cleavages)
@@ -100,3 +101,7 @@ fn known_peptides(protein: Protein, settings: Settings) -> List<Peptide>? {
 fn known_name_cell(protein: Protein) -> Text? { name_cell(protein.name) }
 
 fn known_ppm_cell(observation: Observation, mass: Int) -> Text? { ppm_cell(observation, mass) }
+
+fn known_modifications_cell(chemistry: Chemistry, sequence: [Residue]) -> Text? {
+  modifications_cell(chemistry.carried(sequence))
+}

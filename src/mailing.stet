@@ -10,6 +10,7 @@ import server/store
 import ./access { Ticket }
 import ./copies
 import ./forms { Chemistry }
+import ./modifications { Modification }
 import ./outbox { Message }
 import ./search
 import ./state { Digest, Failure, Report, State, database }
@@ -157,6 +158,7 @@ fn results_text(name: Str, settings: search.Settings, counts: search.Counts) -> 
     Your digest {name} is done. Its matches are attached.
 
     Ion: {chemistry.ion.label}
+    Fixed modifications: {listed(chemistry.fixed)}
     Missed cleavages: at most {settings.missed_cleavages}
     Tolerance: {settings.tolerance.text().without_trailing_zeros()} ppm
     Proteins: {counts.proteins}
@@ -167,6 +169,10 @@ fn results_text(name: Str, settings: search.Settings, counts: search.Counts) -> 
     Positions count from 1. {about_masses(chemistry)}
 
     """
+}
+
+fn listed(list: [Modification]) -> Text {
+  if list.is_empty() { "none" } else { modifications.labels(list).join(", ") }
 }
 
 fn about_masses(chemistry: Chemistry) -> Text {

@@ -231,8 +231,8 @@ test "deleting a digest between its parts stops the rest" with scenarios {
   })
 }
 
-// A row that didn't fit would stop its digest from ever finishing.
-test "the longest row fits in the smallest email that an operator may choose" with scenarios {
+test "the longest unmodified row fits in the smallest email that an operator may choose"
+    with scenarios {
   // Each quote is doubled, and no longer peptide is within 10% of the heaviest mass.
   sequences = ">={`"`.repeat(999)}\n{"G".repeat(19_485)}"
   form = Form { sequences, masses: "1000000\n1000000", tolerance_ppm: "100000" }
@@ -246,6 +246,33 @@ test "the longest row fits in the smallest email that an operator may choose" wi
     send_sigterm()
     start(["MAX_ATTACHMENT_BYTES=29999"])
     expect becomes_true(10s, () => since.exit_codes() == [0, 2])
+  })
+}
+
+test "a row that a negative shift makes longer than an email is still sent whole" with scenarios {
+  // Each G weighs 7.021464 daltons, so even the longest protein is light enough to match.
+  longest = "G".repeat(100_000)
+  form = Form {
+    sequences: ">a\nG\n>b\n{longest}\n>c\nG",
+    masses: "25.032029\n702164.410565",
+    more: [("fixed_modifications", "G-50")],
+  }
+
+  rows = [
+    "a,1,1,1,G,0,75032029,1,25032029,0,0.000,1xG-50.000000,25032029",
+    "b,2,1,100000,{longest},0,5702164410565,2,702164410565,0,0.000,100000xG-50.000000,702164410565",
+    "c,3,1,1,G,0,75032029,1,25032029,0,0.000,1xG-50.000000,25032029",
+  ]
+
+  with_settings([small_emails], () => {
+    ann = sign_up("ann")
+    since = checkpoint()
+    expect submit(ann, "gel", form).status() == 201
+    expect delivered(ann, "gel") == "sent"
+    expect files_mailed(since) == three_parts
+    for at, email in since.outgoing_calls("MAIL") {
+      expect attachment(email, three_parts[at]) == "{scenes.wide_header}{rows[at]}\r\n"
+    }
   })
 }
 

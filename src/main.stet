@@ -1,6 +1,8 @@
 // A service that digests proteins with trypsin, matches the peptides against observed masses, and
 // emails the results. NOTES.md lists the rules that must always hold.
 import cores
+import error
+import json
 import settings
 import system
 import server/attachments
@@ -18,6 +20,7 @@ import ./deployment
 import ./digesting
 import ./digests
 import ./mailing
+import ./modifications
 import ./outbox
 import ./state { database }
 
@@ -45,6 +48,17 @@ fn sign_in(request: http.SignInRequest) -> auth.SignIn<Text> {
   members.identify_caller(request, database.members())
 }
 
+// This is the usual reply, except that it quotes any modification at fault.
+fn error_reply(request: http.Request, failure: error.Error) -> http.Response {
+  written = modifications.at_fault(failure) else return http.coded_errors(request, failure)
+  field = error.field_of(failure)
+  body = json.object()
+    .put("error", "bad_request")
+    .put("message", "{field}: \"{written}\" {failure.reason}")
+    .put("field", field)
+  http.json(400, body.finish())
+}
+
 fn main() {
   system.private_file_modes()  // so that this machine's other users can't read what it saves
   host = settings.host("HOST") else "127.0.0.1"
@@ -70,7 +84,7 @@ fn main() {
           port,
           http_config,
           sign_in,
-          http.coded_errors,
+          error_reply,
           add_routes,
           store: database.upkeep(),
         )

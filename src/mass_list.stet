@@ -5,7 +5,7 @@ import ./text_file { lines_of }
 pub const max_masses = 100_000
 const max_daltons = 1_000_000
 
-type Daltons = Decimal(6)  // Its `units` are microdaltons.
+pub type Daltons = Decimal(6)  // Its `units` are microdaltons.
 
 // What each line that isn't blank or a comment reads as, in microdaltons.
 spec fn masses_in(lines: [[u8]]) -> [Int?] {

@@ -5,7 +5,7 @@ import csv
 import ./fasta { Protein }
 import ./forms { Chemistry }
 import ./matching { Observation, Observations, Ppm, Tolerance }
-import ./residues
+import ./residues { Residue }
 import ./trypsin { Peptide }
 
 pub const max_missed_cleavages = 9
@@ -98,16 +98,17 @@ fn add_peptide(
   }
 
   results.counts.peptides += 1
-  mass = residues.peptide_mass(protein.sequence[peptide.start..peptide.end]) else {
+  sequence = protein.sequence[peptide.start..peptide.end]
+  mass = residues.peptide_mass(sequence) else {
     results.counts.ambiguous_peptides += 1
     return
   }
 
-  expected = mass + settings.chemistry.ion.mass
+  expected = mass + settings.chemistry.common_shift(sequence)
   for observation in observations.matching(expected, settings.tolerance) {
     results.counts.matches += 1
     add_row(edit results.csv, protein, peptide, mass, expected, observation)
-    end_row(edit results.csv, settings.chemistry, expected)
+    end_row(edit results.csv, settings.chemistry, sequence, expected)
     if results.csv.size > max_bytes { fail TooManyMatches {} }
   }
 }
@@ -133,11 +134,18 @@ fn add_row(
   rows.add("{observation.number},{observation.mass},{difference},{ppm_cell(observation, expected)}")
 }
 
-fn end_row(edit rows: Text, chemistry: Chemistry, expected: Int) {
-  claim rows.bytes == (old rows).bytes + row_end(chemistry, expected)
+fn end_row(edit rows: Text, chemistry: Chemistry, sequence: [Residue], expected: Int) {
+  claim rows.bytes == (old rows).bytes + row_end(chemistry, sequence, expected)
 
-  if not chemistry.is_plain() { rows.add(",,{expected}") }
+  if not chemistry.is_plain() {
+    rows.add(",{modifications_cell(chemistry.carried(sequence))},{expected}")
+  }
+
   rows.add("\r\n")
+}
+
+fn modifications_cell(carried: [forms.Carried]) -> Text {
+  carried.map(it => "{it.count}x{it.modification.label()}").join(" ")
 }
 
 // This is rounded, but it's only shown, and decides nothing.

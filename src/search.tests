@@ -1,4 +1,5 @@
 import random
+import ./modifications { Modification, Shift }
 
 const roomy = 1 << 30
 
@@ -45,7 +46,8 @@ test "the heaviest match at the widest tolerance is written" {
   expect rows_of(results)[0].ends_with(",-111081236605,-99975.801")
 }
 
-// A slow model, written from SPEC.md. It tries every substring, and shares nothing with the code.
+// A slow model, written from SPEC.md and README.md. It tries every substring, and shares nothing
+// with the code.
 
 table Letter | letter: Str | mass: Int {
   g          | "G"         | 57_021_464
@@ -62,8 +64,31 @@ fn model_cuts_before(protein: [Letter], at: Int) -> Bool {
 
 fn model_mass(peptide: [Letter]) -> Int { peptide.sum(letter => letter.mass) + 18_010_565 }
 
-fn model_proton(settings: Settings) -> Int {
-  if settings.chemistry.ion is :protonated { 1_007_276 } else { 0 }
+fn model_spelling(modification: Modification) -> Text {
+  modification.targets.map(residue => "{Char(residue.letter)}").join("")
+}
+
+fn model_names(modification: Modification, letter: Letter) -> Bool {
+  model_spelling(modification).contains(letter.letter)
+}
+
+// Returns each form's expected mass, and what its rows end with.
+fn model_forms(peptide: [Letter], chemistry: Chemistry) -> List<(Int, Text)> {
+  var expected = model_mass(peptide), listed = List<Text>()
+  if chemistry.ion is :protonated { expected += 1_007_276 }
+  for modification in chemistry.fixed {
+    count = peptide.count(letter => model_names(modification, letter))
+    if count == 0 { continue }
+    shift = modification.shift.units
+    expected += count * shift
+    daltons = "{shift.abs() / 1_000_000}.{(shift.abs() % 1_000_000).zero_pad(6)}"
+    listed.push(
+      "{count}x{model_spelling(modification)}{if shift < 0 { "-" } else { "+" }}{daltons}"
+    )
+  }
+
+  is_wide = chemistry.ion is :protonated or chemistry.fixed.size > 0
+  [(expected, if is_wide { ",{listed.join(" ")},{expected}" } else { "" })]
 }
 
 fn model_text(peptide: [Letter]) -> Text { peptide.map(letter => letter.letter).join("") }
@@ -101,14 +126,13 @@ fn model(proteins: [List<Letter>], masses: [Int], settings: Settings) -> (List<T
 
         mass = model_mass(peptide)
         place = "p,{index + 1},{start + 1},{end},{model_text(peptide)},{missed},{mass}"
-        expected = mass + model_proton(settings)
-        more = if model_proton(settings) == 0 { "" } else { ",,{expected}" }
-        for (observed, number) in lightest_first {
-          difference = observed - expected
-          if i128(difference.abs()) * 1_000_000_000 <= i128(settings.tolerance.units) * expected {
-            rows.push(
-              "{place},{number},{observed},{difference},{model_ppm(difference, expected)}{more}"
-            )
+        for (expected, more) in model_forms(peptide, settings.chemistry) {
+          for (observed, number) in lightest_first {
+            difference = observed - expected
+            if i128(difference.abs()) * 1_000_000_000 <= i128(settings.tolerance.units) * expected {
+              ppm = model_ppm(difference, expected)
+              rows.push("{place},{number},{observed},{difference},{ppm}{more}")
+            }
           }
         }
       }
@@ -121,9 +145,10 @@ fn model(proteins: [List<Letter>], masses: [Int], settings: Settings) -> (List<T
 
 // The masses on each side of each edge of the tolerance.
 fn edge_masses(peptide: [Letter], settings: Settings) -> List<Int> {
-  mass = model_mass(peptide) + model_proton(settings)
-  edge = Int(i128(mass) * settings.tolerance.units / 1_000_000_000)
-  [mass + edge + 1, mass + edge, mass - edge, mass - edge - 1]
+  model_forms(peptide, settings.chemistry).flat_map(((mass, _)) => {
+    edge = Int(i128(mass) * settings.tolerance.units / 1_000_000_000)
+    [mass + edge + 1, mass + edge, mass - edge, mass - edge - 1]
+  })
 }
 
 // Returns the rows that both found.
@@ -136,13 +161,38 @@ fn compare_with_model(proteins: [List<Letter>], masses: [Int], settings: Setting
   rows
 }
 
+// Shares the letters out among modifications. Each of G, N, K, R and P has one of these places, or
+// none, and a place that gets no letter has no modification.
+type Place = Int where 0 <= it < 2
+data Plan { places: [Place?; 5], shifts: [Shift; 2] }
+
+fn chemistry_of(ion: forms.Ion, plan: Plan) -> Chemistry {
+  letters: List<Residue> = [:glycine, :asparagine, :lysine, :arginine, :proline]
+  var chemistry = Chemistry { ion }
+  for place, shift in plan.shifts {
+    var targets = List<Residue>()
+    for at, residue in letters {
+      if plan.places[at] == some(place) { targets.push(residue) }
+    }
+
+    if not targets.is_empty() { chemistry.fixed.push(Modification { targets, shift }) }
+  }
+
+  chemistry
+}
+
 type ShortProtein = List<Letter> where 1 <= it.size <= 12
 
 test "a search agrees with the model" (
   first: ShortProtein,
   second: ShortProtein,
-  settings: Settings,
+  missed_cleavages: MissedCleavages,
+  tolerance: Tolerance,
+  ion: forms.Ion,
+  plan: Plan,
 ) {
+  settings = Settings { missed_cleavages, tolerance, chemistry: chemistry_of(ion, plan) }
+
   // Observe the first protein's beginnings and ends.
   var masses = List<Int>()
   for at in 0..first.size {

@@ -5,6 +5,7 @@ import ./fasta
 import ./forms { Chemistry, Ion }
 import ./mass_list
 import ./matching { Ppm, Tolerance }
+import ./modifications { Modification }
 import ./search { MissedCleavages }
 
 pub const max_bytes = 50_000_000  // for the whole form
@@ -21,7 +22,10 @@ pub fn check_name(name: Str) {
 }
 
 const file_fields: List<Text> = ["sequences", "masses"]
-const setting_fields: List<Text> = ["missed_cleavages", "tolerance_ppm", "ion"]
+
+const setting_fields: List<Text> = [
+  "missed_cleavages", "tolerance_ppm", "ion", "fixed_modifications",
+]
 
 // A setting that was misspelled or sent as a file would otherwise silently give the wrong search.
 fn check_field_names(form: multipart.Form) {
@@ -70,7 +74,13 @@ fn read_chemistry(form: multipart.Form) -> Chemistry {
     chemistry.ion = error.check_field("ion", ion, "has to be neutral or MH+")
   }
 
+  chemistry.fixed = modifications_in(form, "fixed_modifications", forms.max_fixed)
   chemistry
+}
+
+fn modifications_in(form: multipart.Form, field: Str, max_count: Size) -> List<Modification> {
+  text = filled_in(form, field) else return []
+  modifications.read_list(text, max_count) catch e { fail error.with_field(e, field) }
 }
 
 fn filled_in(form: multipart.Form, field: Str) -> Str? {
