@@ -45,6 +45,8 @@ data Summary is Json {
   tolerance_ppm: Tolerance,
   ion: Text,
   fixed_modifications: List<Text>,
+  variable_modifications: List<Text>,
+  max_variable_modifications: Int,
   status: Status = :waiting,
   counts: search.Counts? = none,
   failure: Text? = none,
@@ -60,6 +62,8 @@ fn summary(name: Str, digest: Digest) -> Summary {
     tolerance_ppm: digest.settings.tolerance,
     ion: chemistry.ion.label,
     fixed_modifications: modifications.labels(chemistry.fixed),
+    variable_modifications: modifications.labels(chemistry.variable),
+    max_variable_modifications: chemistry.shift_limit,
     email: digest.delivery,
   }
 

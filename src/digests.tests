@@ -139,6 +139,34 @@ test "a wrong modification is refused, and quoted" with scenarios {
   })
 }
 
+test "the lists of modifications have limits, and can't share a letter" with scenarios {
+  (fixed, variable, limit) =
+    ("fixed_modifications", "variable_modifications", "max_variable_modifications")
+  (ten, four) = ("C+1,H+1,I+1,J+1,K+1,L+1,M+1,N+1,O+1,P+1", "A+1,D+1,E+1,F+1")
+
+  // Each has the field at fault, what's quoted, and the fields that are sent.
+  mistakes: List<(Text, Text, List<(Text, Text)>)> = [
+    (fixed, `"G+1"`, [(fixed, "{ten},G+1")]),
+    (variable, `"G+1"`, [(variable, "{four},G+1")]),
+    (variable, `"M+32"`, [(variable, "M+16,M+32")]),
+    (variable, `"MC+16"`, [(variable, "MC+16"), (fixed, "C+57.021464")]),
+    (limit, "", [(limit, "4")]),
+    (limit, "", [(limit, "-1")]),
+    (limit, "", [(limit, "1.5")]),
+  ]
+
+  with_server(() => {
+    ann = sign_up("ann")
+    for (field, quoted, more) in mistakes {
+      reply = submit(ann, "gel", Form { more })
+      expect refused_field(reply) == field and reply.text_at("message").contains(quoted)
+    }
+
+    expect ann.get("/digests").int_at("digests.size") == 0
+    expect submit(ann, "gel", Form { more: [(fixed, ten), (variable, four)] }).status() == 201
+  })
+}
+
 test "a field that the search would ignore is refused, and named" with scenarios {
   with_server(() => {
     (ann, form) = (sign_up("ann"), Form {})
@@ -151,10 +179,14 @@ test "a field that the search would ignore is refused, and named" with scenarios
       }
     }
 
-    for field in ["missed_cleavages", "tolerance_ppm"] {
+    // A setting can't be a file, or be given twice.
+    for field in [
+      "missed_cleavages", "tolerance_ppm", "ion", "fixed_modifications", "variable_modifications",
+      "max_variable_modifications",
+    ] {
       reply = put_parts(ann, "gel", form.parts() + [:file(field, "a.txt", "text/plain", "1")])
       expect refused_field(reply) == field
-      expect refused_field(put_parts(ann, "gel", form.parts() + [:field(field, "1")])) == field
+      expect refused_field(submit(ann, "gel", Form { more: [(field, ""), (field, "")] })) == field
     }
 
     expect ann.get("/digests").int_at("digests.size") == 0

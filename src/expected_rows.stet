@@ -2,11 +2,11 @@
 part of search
 
 // Proteins are numbered from 1, in the order of the file.
-spec fn file_rows(entries: [fasta.Entry], observations: Observations, settings: Settings) -> [u8] {
+spec fn file_rows(entries: [fasta.Entry], query: Query) -> [u8] {
   last = entries.last() else return []
-  earlier = file_rows(entries[..entries.size - 1], observations, settings)
+  earlier = file_rows(entries[..entries.size - 1], query)
   protein = protein_of(entries.size, last) else return earlier
-  earlier + protein_rows(protein, observations, settings)
+  earlier + protein_rows(protein, query)
 }
 
 // This is none only for an entry that no Protein could hold.
@@ -28,28 +28,31 @@ proof fn entry_gives_protein(protein: Protein) {
 }
 
 // These are the peptides of `trypsin.digest`, whose own claims say which those are.
-spec fn protein_rows(protein: Protein, observations: Observations, settings: Settings) -> [u8] {
-  peptides = known_peptides(protein, settings) else return []
-  peptides.flat_map(peptide => peptide_rows(protein, peptide, observations, settings))
+spec fn protein_rows(protein: Protein, query: Query) -> [u8] {
+  peptides = known_peptides(protein, query.settings) else return []
+  peptides.flat_map(peptide => peptide_rows(protein, peptide, query))
 }
 
-// A peptide has a row for each observation that it matches, lightest first, unless it has no mass.
-spec fn peptide_rows(
-  protein: Protein,
-  peptide: Peptide,
-  observations: Observations,
-  settings: Settings,
-) -> [u8] {
+// A peptide that has a mass has rows for each of its forms.
+spec fn peptide_rows(protein: Protein, peptide: Peptide, query: Query) -> [u8] {
   sequence = residues_of(protein, peptide)
   if sequence.any(residue => residue.letter is 'B' | 'X' | 'Z') { return [] }
+  query.tallies
+    .filter(tally => forms.fits(tally, query.settings.chemistry.sites_in(sequence)))
+    .flat_map(tally => form_rows(protein, peptide, tally, query))
+}
+
+// A form has a row for each observation that it matches, lightest first.
+spec fn form_rows(protein: Protein, peptide: Peptide, tally: Tally, query: Query) -> [u8] {
+  (sequence, chemistry) = (residues_of(protein, peptide), query.settings.chemistry)
   mass = sequence.sum(residue => residue.mass else 0) + residues.water
-  expected = mass + settings.chemistry.common_shift(sequence)
-  observations.by_mass
-    .filter(observation => matching.is_match(observation.mass, expected, settings.tolerance))
-    .flat_map(
-      observation => row(protein, peptide, mass, expected, observation)
-        + row_end(settings.chemistry, sequence, expected)
-    )
+  expected = mass + chemistry.common_shift(sequence) + chemistry.variable_shift(tally)
+  query.observations.by_mass
+    .filter(observation => matching.is_match(observation.mass, expected, query.settings.tolerance))
+    .flat_map(observation => {
+      row(protein, peptide, mass, expected, observation)
+        + row_end(chemistry, sequence, tally, expected)
+    })
 }
 
 // Its cells are in the order of `plain_header`.
@@ -76,9 +79,12 @@ spec fn row(
     + ppm.bytes
 }
 
-spec fn row_end(chemistry: Chemistry, sequence: [Residue], expected: Int) -> [u8] {
-  if chemistry.ion is :neutral and chemistry.fixed.is_empty() { return ['\r', '\n'] }
-  listed = known_modifications_cell(chemistry, sequence) else return []
+spec fn row_end(chemistry: Chemistry, sequence: [Residue], tally: Tally, expected: Int) -> [u8] {
+  if chemistry.ion is :neutral and chemistry.fixed.is_empty() and chemistry.variable.is_empty() {
+    return ['\r', '\n']
+  }
+
+  listed = known_modifications_cell(chemistry, sequence, tally) else return []
   [','] + cell(listed.bytes) + signed_decimal(expected) + ['\r', '\n']
 }
 
@@ -102,6 +108,6 @@ fn known_name_cell(protein: Protein) -> Text? { name_cell(protein.name) }
 
 fn known_ppm_cell(observation: Observation, mass: Int) -> Text? { ppm_cell(observation, mass) }
 
-fn known_modifications_cell(chemistry: Chemistry, sequence: [Residue]) -> Text? {
-  modifications_cell(chemistry.carried(sequence))
+fn known_modifications_cell(chemistry: Chemistry, sequence: [Residue], tally: Tally) -> Text? {
+  modifications_cell(chemistry.carried(sequence, tally))
 }

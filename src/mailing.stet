@@ -159,6 +159,8 @@ fn results_text(name: Str, settings: search.Settings, counts: search.Counts) -> 
 
     Ion: {chemistry.ion.label}
     Fixed modifications: {listed(chemistry.fixed)}
+    Variable modifications: {listed(chemistry.variable)}
+    Variable modifications on one peptide: at most {chemistry.shift_limit}
     Missed cleavages: at most {settings.missed_cleavages}
     Tolerance: {settings.tolerance.text().without_trailing_zeros()} ppm
     Proteins: {counts.proteins}

@@ -47,6 +47,32 @@ test "an email gives the digest's own settings and counts" with scenarios {
   })
 }
 
+test "an email gives the digest's modifications, and has them in its rows" with scenarios {
+  form = scenes.one_protein("CMWCK", "799.281539", [
+    ("fixed_modifications", "C+57.021464"),
+    ("variable_modifications", "M+15.994915,YTS-1"),
+    ("max_variable_modifications", "3"),
+  ])
+
+  with_server(() => {
+    ann = sign_up("ann")
+    since = checkpoint()
+    expect submit(ann, "gel", form).status() == 201
+    expect delivered(ann, "gel") == "sent"
+    [email] = since.outgoing_calls("MAIL") else panic("there wasn't one email")
+    expect email.body.contains("""
+      Ion: neutral
+      Fixed modifications: C+57.021464
+      Variable modifications: M+15.994915, YTS-1.000000
+      Variable modifications on one peptide: at most 3
+      """)
+    expect email.body.contains("is that plus the row's modifications, and is neutral.")
+    expect attachment(email, "gel.csv")
+      == scenes.wide_header
+        + "a,1,1,5,CMWCK,0,669243696,1,799281539,0,0.000,2xC+57.021464 1xM+15.994915,799281539\r\n"
+  })
+}
+
 test "an email says what its masses are" with scenarios {
   with_server(() => {
     ann = sign_up("ann")

@@ -20,9 +20,9 @@ pub fn Modification.sites_in(self, peptide: [Residue]) -> Size {
 }
 
 // Reads at most `max_count` modifications, which are separated by commas. Fails with a 400 at the
-// first that's wrong, or that repeats a letter.
-pub fn read_list(text: Str, max_count: Size) -> List<Modification> {
-  var list = List<Modification>(), taken = List<Residue>()
+// first that's wrong, or that repeats a letter of this list or of the `others`.
+pub fn read_list(text: Str, max_count: Size, others: [Modification] = []) -> List<Modification> {
+  var list = List<Modification>(), taken = others.flat_map(other => other.targets)
   if text.trim().is_empty() { return list }
 
   for untrimmed in text.split(',') {

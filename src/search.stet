@@ -3,7 +3,7 @@ part expected_rows
 
 import csv
 import ./fasta { Protein }
-import ./forms { Chemistry }
+import ./forms { Chemistry, Tally }
 import ./matching { Observation, Observations, Ppm, Tolerance }
 import ./residues { Residue }
 import ./trypsin { Peptide }
@@ -38,49 +38,48 @@ pub fn Settings.header(self) -> Text {
 
 pub data TooManyMatches {}
 
+// What each peptide is searched with. It's worked out once.
+data Query { settings: Settings, observations: Observations, tallies: List<Tally> }
+
+fn Query.new(masses: [Int], settings: Settings) -> Query {
+  Query { settings, observations: Observations(masses), tallies: settings.chemistry.tallies() }
+}
+
 // Returns all of the matches, or fails if they take more than `max_bytes`.
 pub fn run(fasta_file: [u8], masses: [Int], settings: Settings, max_bytes: Size) -> Results {
-  // Every match of every peptide of every protein has its row, in order, and there are no others.
+  // Every match of every form of every peptide has its row, in order, and there are no others.
   claim if succeeds {
     result.csv.bytes
-      == settings.header().bytes
-        + file_rows(fasta.entries(fasta_file), Observations(masses), settings)
+      == settings.header().bytes + file_rows(fasta.entries(fasta_file), Query(masses, settings))
   }
 
-  observations = Observations(masses)
+  query = Query(masses, settings)
   var results = Results { csv: settings.header(), counts: Counts {} }
   fasta.each_protein(fasta_file, (at, protein) => {
     invariant results.csv.bytes
-      == settings.header().bytes
-        + file_rows(fasta.entries(fasta_file)[..at], observations, settings)
+      == settings.header().bytes + file_rows(fasta.entries(fasta_file)[..at], query)
 
     prove protein.number == at + 1 and protein.entry() == fasta.entries(fasta_file)[at]
     proof entry_gives_protein(protein)
-    add_protein(edit results, protein, observations, settings, max_bytes)
+    add_protein(edit results, protein, query, max_bytes)
   })
 
   results
 }
 
-fn add_protein(
-  edit results: Results,
-  protein: Protein,
-  observations: Observations,
-  settings: Settings,
-  max_bytes: Size,
-) {
+fn add_protein(edit results: Results, protein: Protein, query: Query, max_bytes: Size) {
   claim if succeeds {
-    results.csv.bytes == (old results).csv.bytes + protein_rows(protein, observations, settings)
+    results.csv.bytes == (old results).csv.bytes + protein_rows(protein, query)
   }
 
   results.counts.proteins += 1
   spec earlier = results.csv.bytes
-  peptides = trypsin.digest(protein.sequence, settings.missed_cleavages)
+  peptides = trypsin.digest(protein.sequence, query.settings.missed_cleavages)
   for at, peptide in peptides {
     invariant results.csv.bytes
-      == earlier + peptides[..at].flat_map(it => peptide_rows(protein, it, observations, settings))
+      == earlier + peptides[..at].flat_map(it => peptide_rows(protein, it, query))
 
-    add_peptide(edit results, protein, peptide, observations, settings, max_bytes)
+    add_peptide(edit results, protein, peptide, query, max_bytes)
   }
 }
 
@@ -88,13 +87,11 @@ fn add_peptide(
   edit results: Results,
   protein: Protein,
   peptide: Peptide,
-  observations: Observations,
-  settings: Settings,
+  query: Query,
   max_bytes: Size,
 ) {
   claim if succeeds {
-    results.csv.bytes
-      == (old results).csv.bytes + peptide_rows(protein, peptide, observations, settings)
+    results.csv.bytes == (old results).csv.bytes + peptide_rows(protein, peptide, query)
   }
 
   results.counts.peptides += 1
@@ -104,12 +101,17 @@ fn add_peptide(
     return
   }
 
-  expected = mass + settings.chemistry.common_shift(sequence)
-  for observation in observations.matching(expected, settings.tolerance) {
-    results.counts.matches += 1
-    add_row(edit results.csv, protein, peptide, mass, expected, observation)
-    end_row(edit results.csv, settings.chemistry, sequence, expected)
-    if results.csv.size > max_bytes { fail TooManyMatches {} }
+  chemistry = query.settings.chemistry
+  (base, sites) = (mass + chemistry.common_shift(sequence), chemistry.sites_in(sequence))
+  for tally in query.tallies {
+    if not forms.fits(tally, sites) { continue }
+    expected = base + chemistry.variable_shift(tally)
+    for observation in query.observations.matching(expected, query.settings.tolerance) {
+      results.counts.matches += 1
+      add_row(edit results.csv, protein, peptide, mass, expected, observation)
+      end_row(edit results.csv, chemistry, sequence, tally, expected)
+      if results.csv.size > max_bytes { fail TooManyMatches {} }
+    }
   }
 }
 
@@ -134,11 +136,17 @@ fn add_row(
   rows.add("{observation.number},{observation.mass},{difference},{ppm_cell(observation, expected)}")
 }
 
-fn end_row(edit rows: Text, chemistry: Chemistry, sequence: [Residue], expected: Int) {
-  claim rows.bytes == (old rows).bytes + row_end(chemistry, sequence, expected)
+fn end_row(
+  edit rows: Text,
+  chemistry: Chemistry,
+  sequence: [Residue],
+  tally: Tally,
+  expected: Int,
+) {
+  claim rows.bytes == (old rows).bytes + row_end(chemistry, sequence, tally, expected)
 
   if not chemistry.is_plain() {
-    rows.add(",{modifications_cell(chemistry.carried(sequence))},{expected}")
+    rows.add(",{modifications_cell(chemistry.carried(sequence, tally))},{expected}")
   }
 
   rows.add("\r\n")

@@ -72,23 +72,41 @@ fn model_names(modification: Modification, letter: Letter) -> Bool {
   model_spelling(modification).contains(letter.letter)
 }
 
-// Returns each form's expected mass, and what its rows end with.
-fn model_forms(peptide: [Letter], chemistry: Chemistry) -> List<(Int, Text)> {
-  var expected = model_mass(peptide), listed = List<Text>()
-  if chemistry.ion is :protonated { expected += 1_007_276 }
-  for modification in chemistry.fixed {
-    count = peptide.count(letter => model_names(modification, letter))
-    if count == 0 { continue }
-    shift = modification.shift.units
-    expected += count * shift
-    daltons = "{shift.abs() / 1_000_000}.{(shift.abs() % 1_000_000).zero_pad(6)}"
-    listed.push(
-      "{count}x{model_spelling(modification)}{if shift < 0 { "-" } else { "+" }}{daltons}"
-    )
+fn model_sites(modification: Modification, peptide: [Letter]) -> Int {
+  peptide.count(letter => model_names(modification, letter))
+}
+
+// Returns each form's count of each fixed modification, and then of each variable one.
+fn model_counts(peptide: [Letter], chemistry: Chemistry) -> List<List<Int>> {
+  var all: List<List<Int>> = [chemistry.fixed.map(it => model_sites(it, peptide))]
+  for modification in chemistry.variable {
+    sites = model_sites(modification, peptide)
+    all = all
+      .flat_map(counts => List.filled_by(sites + 1, count => counts + [count]))
+      .filter(counts => counts[chemistry.fixed.size..].sum() <= chemistry.shift_limit)
   }
 
-  is_wide = chemistry.ion is :protonated or chemistry.fixed.size > 0
-  [(expected, if is_wide { ",{listed.join(" ")},{expected}" } else { "" })]
+  all
+}
+
+// Returns each form's expected mass, and what its rows end with.
+fn model_forms(peptide: [Letter], chemistry: Chemistry) -> List<(Int, Text)> {
+  given = chemistry.fixed + chemistry.variable
+  model_counts(peptide, chemistry).map(counts => {
+    var expected = model_mass(peptide), listed = List<Text>()
+    if chemistry.ion is :protonated { expected += 1_007_276 }
+    for at, modification in given {
+      if counts[at] == 0 { continue }
+      shift = modification.shift.units
+      expected += counts[at] * shift
+      sign = if shift < 0 { "-" } else { "+" }
+      daltons = "{shift.abs() / 1_000_000}.{(shift.abs() % 1_000_000).zero_pad(6)}"
+      listed.push("{counts[at]}x{model_spelling(modification)}{sign}{daltons}")
+    }
+
+    is_wide = chemistry.ion is :protonated or given.size > 0
+    (expected, if is_wide { ",{listed.join(" ")},{expected}" } else { "" })
+  })
 }
 
 fn model_text(peptide: [Letter]) -> Text { peptide.map(letter => letter.letter).join("") }
@@ -162,20 +180,26 @@ fn compare_with_model(proteins: [List<Letter>], masses: [Int], settings: Setting
 }
 
 // Shares the letters out among modifications. Each of G, N, K, R and P has one of these places, or
-// none, and a place that gets no letter has no modification.
-type Place = Int where 0 <= it < 2
-data Plan { places: [Place?; 5], shifts: [Shift; 2] }
+// none, and a place that gets no letter has no modification. The first two places are fixed.
+type Place = Int where 0 <= it < 6
+data Plan { places: [Place?; 5], shifts: [Shift; 6], shift_limit: forms.ShiftLimit }
 
 fn chemistry_of(ion: forms.Ion, plan: Plan) -> Chemistry {
   letters: List<Residue> = [:glycine, :asparagine, :lysine, :arginine, :proline]
-  var chemistry = Chemistry { ion }
+  var chemistry = Chemistry { ion, shift_limit: plan.shift_limit }
   for place, shift in plan.shifts {
     var targets = List<Residue>()
     for at, residue in letters {
       if plan.places[at] == some(place) { targets.push(residue) }
     }
 
-    if not targets.is_empty() { chemistry.fixed.push(Modification { targets, shift }) }
+    if targets.is_empty() { continue }
+    modification = Modification { targets, shift }
+    if place < 2 {
+      chemistry.fixed.push(modification)
+    } else {
+      chemistry.variable = chemistry.variable + [modification]
+    }
   }
 
   chemistry
@@ -191,7 +215,8 @@ test "a search agrees with the model" (
   ion: forms.Ion,
   plan: Plan,
 ) {
-  settings = Settings { missed_cleavages, tolerance, chemistry: chemistry_of(ion, plan) }
+  chemistry = each(Chemistry {}, chemistry_of(ion, plan))
+  settings = Settings { missed_cleavages, tolerance, chemistry }
 
   // Observe the first protein's beginnings and ends.
   var masses = List<Int>()
@@ -200,6 +225,22 @@ test "a search agrees with the model" (
   }
 
   _ = compare_with_model([first, second], masses, settings)
+}
+
+test "the most forms that a peptide can have agree with the model" {
+  plan = Plan {
+    places: [2, 3, 0, 4, 5],
+    shifts: [-50, 1, -50, 5_000, 15.994915, 15.994915],
+    shift_limit: each(0..=3),
+  }
+
+  chemistry = chemistry_of(each(forms.Ion.all), plan)
+  settings = Settings { missed_cleavages: 2, tolerance: 10, chemistry }
+  peptide: List<Letter> = [:g, :g, :g, :n, :n, :n, :r, :p, :r, :p, :r, :p, :k]
+  rows =
+    compare_with_model([peptide + [:x, :k] + peptide], edge_masses(peptide, settings), settings)
+  expect Set.of(rows.map(row => Text(row.split(',').list()[11]))).size
+    == [1, 5, 15, 35][plan.shift_limit]
 }
 
 // About one residue in `spacing` is a K or an R. In real proteins that's one in nine.

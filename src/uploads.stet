@@ -2,7 +2,7 @@
 import error
 import multipart
 import ./fasta
-import ./forms { Chemistry, Ion }
+import ./forms { Chemistry, Ion, ShiftLimit }
 import ./mass_list
 import ./matching { Ppm, Tolerance }
 import ./modifications { Modification }
@@ -24,7 +24,8 @@ pub fn check_name(name: Str) {
 const file_fields: List<Text> = ["sequences", "masses"]
 
 const setting_fields: List<Text> = [
-  "missed_cleavages", "tolerance_ppm", "ion", "fixed_modifications",
+  "missed_cleavages", "tolerance_ppm", "ion", "fixed_modifications", "variable_modifications",
+  "max_variable_modifications",
 ]
 
 // A setting that was misspelled or sent as a file would otherwise silently give the wrong search.
@@ -74,13 +75,28 @@ fn read_chemistry(form: multipart.Form) -> Chemistry {
     chemistry.ion = error.check_field("ion", ion, "has to be neutral or MH+")
   }
 
-  chemistry.fixed = modifications_in(form, "fixed_modifications", forms.max_fixed)
+  chemistry.fixed = modifications_in(form, "fixed_modifications", forms.max_fixed, [])
+  chemistry.variable =
+    modifications_in(form, "variable_modifications", forms.max_variable, chemistry.fixed)
+  if filled_in(form, "max_variable_modifications") is some(text) {
+    chemistry.shift_limit = error.check_field(
+      "max_variable_modifications",
+      parse_shift_limit(text),
+      "has to be a whole number from 0 to 3",
+    )
+  }
+
   chemistry
 }
 
-fn modifications_in(form: multipart.Form, field: Str, max_count: Size) -> List<Modification> {
+fn modifications_in(
+  form: multipart.Form,
+  field: Str,
+  max_count: Size,
+  others: [Modification],
+) -> List<Modification> {
   text = filled_in(form, field) else return []
-  modifications.read_list(text, max_count) catch e { fail error.with_field(e, field) }
+  modifications.read_list(text, max_count, others) catch e { fail error.with_field(e, field) }
 }
 
 fn filled_in(form: multipart.Form, field: Str) -> Str? {
@@ -93,6 +109,8 @@ fn parse_missed_cleavages(text: Str?) -> MissedCleavages? {
 }
 
 fn parse_tolerance(text: Str?) -> Tolerance? { Tolerance.of(try Ppm.read(try text)) }
+
+fn parse_shift_limit(text: Str) -> ShiftLimit? { ShiftLimit.of(try text.to_int()) }
 
 fn file_in(form: multipart.Form, field: Str) -> [u8] {
   file = form.file(field) else fail error.with_field(error.bad_request("has to be a file"), field)
