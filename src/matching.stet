@@ -46,7 +46,9 @@ pub fn Observations.matching(self, mass: Int, tolerance: Tolerance) -> [Observat
 
   claim every observation in result { 9 * mass <= 10 * observation.mass <= 11 * mass }
 
-  start = @by_mass.partition_point(it => exceeds(i128(mass) - it.mass, mass, tolerance))
+  // Masses are whole numbers, so dropping the margin's fraction loses no match.
+  lightest = mass - Int(i128(tolerance.units) * mass / 1_000_000_000)
+  start = @by_mass.partition_point(it => it.mass < lightest)
   var end = start
   while end < @by_mass.size and not exceeds(i128(@by_mass[end].mass) - mass, mass, tolerance) {
     end += 1

@@ -11,7 +11,7 @@ import web
 data Joined is Json { token: Text }
 
 // Starts the server, and waits until it says that it's ready. Its emails go to server.log.
-fn start() -> exec.Child {
+pub fn start() -> exec.Child {
   program = settings.program("PROGRAM") else panic("PROGRAM isn't set")
   options = exec.Start {
     output: :pipe,
@@ -29,8 +29,8 @@ fn start() -> exec.Child {
 }
 
 // Waits until the log has this text, and returns what follows it.
-fn await_log(text: Str) -> Text {
-  for _ in 0..3_000 {
+pub fn await_log(text: Str, limit: Duration = 5m) -> Text {
+  for _ in 0..limit.ms() / 100 {
     if io.read_text("server.log").cut_text(text).1 is some(rest) { return rest }
     _ = tasks.sleep(100ms)
   }
@@ -38,7 +38,7 @@ fn await_log(text: Str) -> Text {
   panic("the server never logged {text}")
 }
 
-fn sign_up(url: Url) -> web.Client {
+pub fn sign_up(url: Url) -> web.Client {
   var api = web.Client { site: web.site(url) }
   _ = api.post("/codes", :json(`{"email":"ann@example.com"}`))
   code = await_log("Your code is: ").cut('"').0
@@ -50,13 +50,16 @@ fn sign_up(url: Url) -> web.Client {
   api
 }
 
-fn submit(api: web.Client, name: Str, sequences: Str, masses: Str) {
-  form = multipart.encode([
+pub fn submit(api: web.Client, name: Str, sequences: Str, masses: Str, more: [(Str, Str)] = []) {
+  var parts: List<multipart.Part> = [
     :file("sequences", "proteins.fasta", "text/plain", sequences),
     :file("masses", "masses.txt", "text/plain", masses),
     :field("missed_cleavages", "9"),
     :field("tolerance_ppm", "10"),
-  ])
+  ]
+
+  for (field, value) in more { parts.push(:field(field, value)) }
+  form = multipart.encode(parts)
   _ = api.request("/digests/{name}", web.Request {
     method: "PUT",
     body: :bytes(form.content_type, form.body),
@@ -93,7 +96,8 @@ fn check_largest_results(api: web.Client) {
 
 // The slow digest would take about a minute, and the lab's next one would wait for it.
 fn check_deleting_stops_search(api: web.Client) {
-  submit(api, "slow", ">p\n{"K".repeat(50_000)}\n".repeat(950), "1\n".repeat(100_000))
+  sequences = ">p\n{"K".repeat(50_000)}\n".repeat(950)
+  submit(api, "slow", sequences, "1\n".repeat(100_000), [("variable_modifications", "K+1")])
   submit(api, "next", ">p\nLVNELTEFAK", "1162.62")
   _ = tasks.sleep(2s)  // Its search has begun.
   _ = api.request("/digests/slow", web.Request { method: "DELETE", timeout: 2m })
