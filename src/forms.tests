@@ -106,3 +106,57 @@ test "trypsin cuts after a modified residue, and fixed shifts are outside the li
     expect reply.int_at("max_variable_modifications") == 1
   })
 }
+
+test "an upload is only a repeat if its ion and its modifications are the same" with scenarios {
+  with_server(() => {
+    (ann, form) = (sign_up("ann"), one_protein("YICDNQDTISSK", "1443.642", alkylated))
+    expect submit(ann, "gel", form).status() == 201
+    for (ion, fixed, variable, limit, status) in [
+      ("MH+", "C+57.0214640", "", "2", 200),
+      ("neutral", "C+57.021464", "", "", 409),
+      ("MH+", "C+57.02", "", "", 409),
+      ("MH+", "", "C+57.021464", "", 409),
+      ("MH+", "C+57.021464", "", "3", 409),
+    ] {
+      again = Form { ..form, more: fields(ion, fixed, variable, limit) }
+      expect submit(ann, "gel", again).status() == status
+    }
+
+    expect ann.get("/digests/gel").body.contains(
+      `"ion":"MH+","fixed_modifications":["C+57.021464"],"variable_modifications":[],"max_variable_modifications":2`
+    )
+  })
+}
+
+fn fields(ion: Str, fixed: Str, variable: Str, limit: Str) -> List<(Text, Text)> {
+  [
+    ("ion", ion),
+    ("fixed_modifications", fixed),
+    ("variable_modifications", variable),
+    ("max_variable_modifications", limit),
+  ]
+}
+
+test "a repeat has its modifications and their letters in the same order" with scenarios {
+  with_server(() => {
+    ann = sign_up("ann")
+    for (fixed, variable, status) in [
+      ("C+1,K+2", "ST+3,M+4", 201),
+      (" C+1.0 , K+2", "ST+3.000000, M+4", 200),
+      ("K+2,C+1", "ST+3,M+4", 409),
+      ("C+1,K+2", "M+4,ST+3", 409),
+      ("C+1,K+2", "TS+3,M+4", 409),
+    ] {
+      expect submit(ann, "gel", Form { more: fields("", fixed, variable, "") }).status() == status
+    }
+  })
+}
+
+test "without modifications or an ion, the limit adds no columns" with scenarios {
+  with_server(() => {
+    ann = sign_up("ann")
+    expect submit(ann, "gel", Form { more: fields("neutral", "", "", "3") }).status() == 201
+    _ = finished(ann, "gel")
+    expect ann.get("/digests/gel/matches").body == search.plain_header + scenes.albumin_row
+  })
+}

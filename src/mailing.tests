@@ -3,6 +3,7 @@ import server/scenarios {
   Checkpoint, OutgoingCall, TestClient, becomes_true, checkpoint, consistently, day, kill,
   power_loss, send_sigterm, set_disk_fault, set_peer, start, wait,
 }
+import ./earlier_release { with_releases }
 import ./scenes {
   Form, albumin_row, delivered, finished, sign_up, submit, with_server, with_settings,
 }
@@ -317,6 +318,29 @@ test "an email that's waiting is still sent after the server has been down for d
     start([])
     expect delivered(ann, "gel") == "sent"
     expect files_mailed(since) == ["gel.csv"]
+  })
+}
+
+test "digests from before there were modifications are emailed as they would have been"
+    with scenarios {
+  with_releases([], () => {
+    ann = sign_up("ann")
+    since = checkpoint()
+    start(["RELEASE=searching"])
+    expect submit(ann, "done").status() == 201
+    expect becomes_true(1m, () => scenarios.count_files_containing("albumin,1,3,12,") == 2)
+    earlier_release.upgrade_while_waiting(ann, "waiting", Form {})
+
+    for name in ["done", "waiting"] {
+      expect delivered(ann, name) == "sent"
+      [email] = since.outgoing_calls("MAIL").filter(it => it.contains("Digest {name}: "))
+        else panic("there wasn't one email")
+      expect attachment(email, "{name}.csv") == search.plain_header + albumin_row
+      expect submit(ann, name).status() == 200
+      expect ann.get("/digests/{name}").body.contains(
+        `"ion":"neutral","fixed_modifications":[],"variable_modifications":[],"max_variable_modifications":2`
+      )
+    }
   })
 }
 

@@ -1,6 +1,7 @@
 // These tests break each rule in `State.rules` on purpose. The routes never do, so nothing else
 // would notice if a rule were weakened or removed.
 import ./access
+import ./forms { Chemistry }
 
 fn new_digest() -> Digest {
   Digest {
@@ -65,6 +66,11 @@ test "a digest keeps the settings that it was given" {
   settings = each(
     search.Settings { missed_cleavages: 1, tolerance: 10 },
     search.Settings { missed_cleavages: 0, tolerance: 10.001 },
+    search.Settings {
+      missed_cleavages: 0,
+      tolerance: 10,
+      chemistry: Chemistry { ion: :protonated },
+    },
   )
   expect may_become(new_digest(), done_digest())
   expect not may_become(new_digest(), Digest { ..done_digest(), settings })
