@@ -99,10 +99,10 @@ fn listing(state: State, viewer: Viewer, wanted: Wanted) -> Listing {
 
   rows = state.digests.all().under(viewer.researcher())
   page = rows.page(wanted.from, wanted.limit, ((_, name), stored) => {
-    summary(name, try access.read_digest(viewer, stored))
+    (copy name, try access.read_digest(viewer, stored))
   })
 
-  Listing { digests: page.items, next: page.next }
+  Listing { digests: page.items.map(((name, digest)) => summary(name, digest)), next: page.next }
 }
 
 // Every route that shows, downloads or deletes a digest finds it here, for privacy.stet to cover.

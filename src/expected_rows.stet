@@ -33,26 +33,31 @@ spec fn protein_rows(protein: Protein, query: Query) -> [u8] {
   peptides.flat_map(peptide => peptide_rows(protein, peptide, query))
 }
 
-// A peptide that has a mass has rows for each of its forms.
+// A peptide that has a mass has rows for each of its forms. Every form is among the query's
+// tallies.
 spec fn peptide_rows(protein: Protein, peptide: Peptide, query: Query) -> [u8] {
   sequence = residues_of(protein, peptide)
   if sequence.any(residue => residue.letter is 'B' | 'X' | 'Z') { return [] }
   query.tallies
-    .filter(tally => forms.fits(tally, query.settings.chemistry.sites_in(sequence)))
+    .filter(tally => forms.is_form(query.settings.chemistry, sequence, tally))
     .flat_map(tally => form_rows(protein, peptide, tally, query))
 }
 
 // A form has a row for each observation that it matches, lightest first.
 spec fn form_rows(protein: Protein, peptide: Peptide, tally: Tally, query: Query) -> [u8] {
   (sequence, chemistry) = (residues_of(protein, peptide), query.settings.chemistry)
-  mass = sequence.sum(residue => residue.mass else 0) + residues.water
-  expected = mass + chemistry.common_shift(sequence) + chemistry.variable_shift(tally)
+  mass = unmodified_mass(sequence)
+  expected = mass + forms.added_mass(chemistry, sequence, tally)
   query.observations.by_mass
     .filter(observation => matching.is_match(observation.mass, expected, query.settings.tolerance))
     .flat_map(observation => {
       row(protein, peptide, mass, expected, observation)
         + row_end(chemistry, sequence, tally, expected)
     })
+}
+
+spec fn unmodified_mass(sequence: [Residue]) -> Int {
+  sequence.sum(residue => residue.mass else 0) + residues.water
 }
 
 // Its cells are in the order of `plain_header`.

@@ -3,6 +3,7 @@ import error
 import ./mass_list { Daltons }
 import ./residues { Residue }
 
+// Every residue weighs over 50 daltons and has at most one shift, so a form's mass stays over 0.
 pub type Shift = Daltons where -50 <= it <= 5_000 and it != 0
 
 // `targets` are the residues that it can be on, in the order that they were given.
@@ -14,8 +15,14 @@ pub fn Modification.label(self) -> Text {
 
 pub fn labels(modifications: [Modification]) -> List<Text> { modifications.map(it => it.label()) }
 
-// How many of the peptide's residues it can be on.
+// How many of the peptide's residues it can be on. A letter stands only for itself.
+pub spec fn sites(modification: Modification, peptide: [Residue]) -> Int {
+  peptide.count(residue => modification.targets.any(target => target.letter == residue.letter))
+}
+
 pub fn Modification.sites_in(self, peptide: [Residue]) -> Size {
+  claim result == sites(self, peptide)
+
   peptide.count(residue => @targets.has(residue))
 }
 

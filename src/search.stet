@@ -39,7 +39,10 @@ pub fn Settings.header(self) -> Text {
 pub data TooManyMatches {}
 
 // What each peptide is searched with. It's worked out once.
-data Query { settings: Settings, observations: Observations, tallies: List<Tally> }
+type Query { settings: Settings, observations: Observations, tallies: List<Tally> }
+  claim every tally: Tally {
+    @tallies.has(tally) == forms.is_within_limit(@settings.chemistry, tally)
+  }
 
 fn Query.new(masses: [Int], settings: Settings) -> Query {
   Query { settings, observations: Observations(masses), tallies: settings.chemistry.tallies() }
@@ -103,30 +106,48 @@ fn add_peptide(
 
   chemistry = query.settings.chemistry
   (base, sites) = (mass + chemistry.common_shift(sequence), chemistry.sites_in(sequence))
-  for tally in query.tallies {
+  spec earlier = results.csv.bytes
+  for at, tally in query.tallies {
+    invariant results.csv.bytes
+      == earlier
+        + query.tallies[..at]
+          .filter(it => forms.is_form(chemistry, sequence, it))
+          .flat_map(it => form_rows(protein, peptide, it, query))
+
     if not forms.fits(tally, sites) { continue }
     expected = base + chemistry.variable_shift(tally)
-    for observation in query.observations.matching(expected, query.settings.tolerance) {
-      results.counts.matches += 1
-      add_row(edit results.csv, protein, peptide, mass, expected, observation)
-      end_row(edit results.csv, chemistry, sequence, tally, expected)
-      if results.csv.size > max_bytes { fail TooManyMatches {} }
-    }
+    add_form(edit results, protein, Form { peptide, tally, mass, expected }, query, max_bytes)
+  }
+}
+
+// One form of a peptide. `mass` is the peptide's own, and `expected` has the shifts and any proton.
+data Form { peptide: Peptide, tally: Tally, mass: Int, expected: Int }
+
+fn add_form(edit results: Results, protein: Protein, form: Form, query: Query, max_bytes: Size) {
+  proved require form.mass == unmodified_mass(residues_of(protein, form.peptide))
+  proved require form.expected
+    == form.mass
+      + forms.added_mass(query.settings.chemistry, residues_of(protein, form.peptide), form.tally)
+  claim if succeeds {
+    results.csv.bytes
+      == (old results).csv.bytes + form_rows(protein, form.peptide, form.tally, query)
+  }
+
+  for observation in query.observations.matching(form.expected, query.settings.tolerance) {
+    results.counts.matches += 1
+    add_row(edit results.csv, protein, form, observation)
+    end_row(edit results.csv, protein, form, query.settings.chemistry)
+    if results.csv.size > max_bytes { fail TooManyMatches {} }
   }
 }
 
 // Writes the cells that every search has.
-fn add_row(
-  edit rows: Text,
-  protein: Protein,
-  peptide: Peptide,
-  mass: Int,
-  expected: Int,
-  observation: Observation,
-) {
-  proved require expected > 0
-  claim rows.bytes == (old rows).bytes + row(protein, peptide, mass, expected, observation)
+fn add_row(edit rows: Text, protein: Protein, form: Form, observation: Observation) {
+  proved require form.expected > 0
+  claim rows.bytes
+    == (old rows).bytes + row(protein, form.peptide, form.mass, form.expected, observation)
 
+  Form { peptide, mass, expected, .. } = form
   letters = residues.spell(protein.sequence[peptide.start..peptide.end])
   difference = observation.mass - expected
 
@@ -136,17 +157,14 @@ fn add_row(
   rows.add("{observation.number},{observation.mass},{difference},{ppm_cell(observation, expected)}")
 }
 
-fn end_row(
-  edit rows: Text,
-  chemistry: Chemistry,
-  sequence: [Residue],
-  tally: Tally,
-  expected: Int,
-) {
-  claim rows.bytes == (old rows).bytes + row_end(chemistry, sequence, tally, expected)
+fn end_row(edit rows: Text, protein: Protein, form: Form, chemistry: Chemistry) {
+  claim rows.bytes
+    == (old rows).bytes
+      + row_end(chemistry, residues_of(protein, form.peptide), form.tally, form.expected)
 
   if not chemistry.is_plain() {
-    rows.add(",{modifications_cell(chemistry.carried(sequence, tally))},{expected}")
+    carried = chemistry.carried(protein.sequence[form.peptide.start..form.peptide.end], form.tally)
+    rows.add(",{modifications_cell(carried)},{form.expected}")
   }
 
   rows.add("\r\n")
