@@ -37,13 +37,14 @@ Line is jobs.Queue {
 
 // Labs take turns, and one lab never has both workers. A mistake in an upload is saved as its
 // digest's outcome, so a job only fails for the server's own trouble, and keeps its place until
-// that's mended.
+// that's mended. So a search that reached a limit here would never finish. They're over 15 times
+// what slow/most_forms.stet needs.
 const line_options = jobs.Options {
   max_concurrent: 2,
   max_concurrent_per_owner: 1,
   give_up: :not_ever,
-  try_timeout: 30m,
-  limits: tasks.Limits { cpu: :total(20m) },
+  try_timeout: 3h,
+  limits: tasks.Limits { cpu: :total(2h) },
 }
 
 pub fn add_workers(edit router: http.Router<Text>) {

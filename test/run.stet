@@ -50,12 +50,19 @@ pub fn sign_up(url: Url) -> web.Client {
   api
 }
 
-pub fn submit(api: web.Client, name: Str, sequences: Str, masses: Str, more: [(Str, Str)] = []) {
+pub fn submit(
+  api: web.Client,
+  name: Str,
+  sequences: Str,
+  masses: Str,
+  tolerance_ppm: Str = "10",
+  more: [(Str, Str)] = [],
+) {
   var parts: List<multipart.Part> = [
     :file("sequences", "proteins.fasta", "text/plain", sequences),
     :file("masses", "masses.txt", "text/plain", masses),
     :field("missed_cleavages", "9"),
-    :field("tolerance_ppm", "10"),
+    :field("tolerance_ppm", tolerance_ppm),
   ]
 
   for (field, value) in more { parts.push(:field(field, value)) }
@@ -97,7 +104,7 @@ fn check_largest_results(api: web.Client) {
 // The slow digest would take about a minute, and the lab's next one would wait for it.
 fn check_deleting_stops_search(api: web.Client) {
   sequences = ">p\n{"K".repeat(50_000)}\n".repeat(950)
-  submit(api, "slow", sequences, "1\n".repeat(100_000), [("variable_modifications", "K+1")])
+  submit(api, "slow", sequences, "1\n".repeat(100_000), more: [("variable_modifications", "K+1")])
   submit(api, "next", ">p\nLVNELTEFAK", "1162.62")
   _ = tasks.sleep(2s)  // Its search has begun.
   _ = api.request("/digests/slow", web.Request { method: "DELETE", timeout: 2m })
