@@ -30,12 +30,40 @@ The email has the same file attached:
 Positions count from 1, and include `end`. A `_uda` is in microdaltons, and the error is the observed
 mass less the peptide's. `error_ppm` is rounded for display, and decides nothing.
 
+This searches MH+ masses, with alkylated cysteine and with methionine that may be oxidized:
+
+    printf '>albumin\nYICDNQDTISSKTVMENFVAFVDK\n' > proteins.fasta
+    printf '1443.642\n1415.688\n' > masses.txt
+    curl -X PUT 127.0.0.1:8080/digests/gel-2 -H 'Authorization: Bearer TOKEN' \
+      -F sequences=@proteins.fasta -F masses=@masses.txt -F missed_cleavages=1 -F tolerance_ppm=10 \
+      -F ion=MH+ -F fixed_modifications=C+57.021464 -F variable_modifications=M+15.994915
+
+With any modification or MH+, the results have two more columns:
+
+    protein,protein_number,start,end,peptide,missed_cleavages,mass_uda,observation_number,observed_uda,error_uda,error_ppm,modifications,expected_uda
+    albumin,1,1,12,YICDNQDTISSK,0,1385613295,1,1443642000,-35,-0.024,1xC+57.021464,1443642035
+    albumin,1,13,24,TVMENFVAFVDK,0,1398685338,2,1415688000,471,0.333,1xM+15.994915,1415687529
+
+`modifications` counts those that the row's form carries, fixed first. `mass_uda` is still the
+peptide's unmodified neutral mass, and `expected_uda` adds the shifts and any proton (1,007,276) to
+it. The tolerance and both errors are measured from `expected_uda`. A digest's `peptides` counts a
+peptide once, whatever its forms, and its `matches` counts rows.
+
 | Field | What it takes |
 |-|-|
 | `sequences` | A FASTA file. A protein has up to 100,000 residues, and the whole form up to 50 MB |
-| `masses` | A file of up to 100,000 neutral monoisotopic masses in daltons, one on each line, with up to 6 decimals |
+| `masses` | A file of up to 100,000 monoisotopic masses in daltons, one on each line, with up to 6 decimals |
 | `missed_cleavages` | 0 to 9 |
 | `tolerance_ppm` | 0 to 100,000, with up to 3 decimals |
+| `ion` | `neutral` or `MH+`. If it's left out or empty, `neutral` |
+| `fixed_modifications` | Up to 10, separated by commas, or none. Each is on every residue that it names |
+| `variable_modifications` | Up to 4, or none. Each may be on any number of the residues that it names |
+| `max_variable_modifications` | 0 to 3 variable shifts on one peptide, in all. If it's left out or empty, 2 |
+
+Any other field gets a 400. A modification is upper-case residue letters, a sign and a shift in
+daltons, as in `STY+79.966331` or `Q-17.026549`. The shift is from -50 to +5000, isn't 0, and has up
+to 6 decimals. B, X and Z are refused, and so is a letter that appears twice in the two lists. A mass
+can't show which residue is modified, so a peptide has one form for each allowed combination of counts.
 
 Two older forms of sequence file get a 400, with the line at fault:
 - A PIR file has to be converted to FASTA. A header is PIR's if its name begins with `P1;`, `F1;`,
@@ -46,7 +74,7 @@ Two older forms of sequence file get a 400, with the line at fault:
 | Route | What it does |
 |-|-|
 | `PUT /digests/NAME` | Submits a digest (201). The same upload again gets 200 and isn't searched again, even if it failed, unless its files are now refused (400). A different one gets 409 |
-| `GET /digests/NAME` | Shows its `status` (waiting, done or failed) and its `email` (pending, sent or undeliverable) |
+| `GET /digests/NAME` | Shows its settings, its `status` (waiting, done or failed) and its `email` (pending, sent or undeliverable) |
 | `GET /digests/NAME/matches`, `/sequences`, `/masses` | Downloads its results, or what was uploaded |
 | `GET /digests?from=&limit=` | Lists yours by name. Pass a page's `next` as `from` |
 | `DELETE /digests/NAME` | Deletes it, and cancels its work and its emails |
@@ -61,13 +89,18 @@ that the server was upgraded while it waited, and now refuses one of its files. 
 | `SMTP` | The relay's HOST:PORT, which has to offer TLS | required |
 | `SMTP_LOGIN` | user:password@HOST | none |
 | `MAIL_FROM` | The sender's address | required |
-| `MAX_ATTACHMENT_BYTES` | Larger results are split over several emails | 7000000 |
+| `MAX_ATTACHMENT_BYTES` | Larger results are split over several emails. A single row that's larger, which takes a negative shift and a limit under about 103000, is sent whole | 7000000 |
 | `MAX_RESULTS_BYTES` | A digest with larger results fails. It can only be lowered | 60000000 |
 | `QUOTA_BYTES` | Each researcher's room for uploads and results | 1000000000 |
 | `HOST`, `PORT`, `DATA` | Where it listens, and the folder for its data | 127.0.0.1, 8080, data |
 
-A search of 20,000 proteins takes about a second, and the slowest upload that we could devise takes
-about 80. The largest takes about 450 MB of memory, and holds up other writes for about a second.
+A search of 20,000 proteins takes about a second. The slowest upload that we could devise takes about
+30 without modifications, and about 7 minutes with them. The largest takes about 450 MB of memory, and
+holds up other writes for about a second. The gate doesn't run the slowest, but this does:
+
+    stet build -o tmp/main && stet build slow/most_forms.stet -o tmp/most_forms
+    export PROGRAM=$PWD/tmp/main PORT=8090 URL=http://127.0.0.1:8090
+    cd $(mktemp -d) && $OLDPWD/tmp/most_forms
 
 ## What's proved
 The proofs take Stet's libraries at their word, including the store, sign-in and the job queue.
@@ -79,10 +112,14 @@ The proofs take Stet's libraries at their word, including the store, sign-in and
 - A peptide's mass is the exact sum of the table's residue masses and one water. It has none exactly
   when it has a B, an X or a Z.
 - A mass matches exactly those observations that are within the tolerance, with no rounding.
-- If a search succeeds, its CSV has a row for every match of every peptide of every protein in the
+- If a search succeeds, its CSV has one row for each match of each allowed form of each peptide in the
   FASTA file, in order, and no other rows. Each has the right peptide, position, masses and error in
   microdaltons. The header, the quoting of a protein's name, `error_ppm` and the counts are only
   tested. So is which other files are refused, and when results are too large.
+- No form has more of a modification than it has residues for, or more variable shifts than the limit.
+  That no letter is in two modifications is only tested.
+- A row's expected mass is exactly its peptide's mass, plus the shifts that it lists, plus any proton.
+  How that list is ordered and spelled in the `modifications` cell is only tested.
 - In both files, a line ends at any LF, CR LF or CR, so a header or a comment hides nothing else.
 - If a list of masses is accepted, none is dropped, repeated or moved. Reading one line's number is
   only tested.
@@ -94,8 +131,8 @@ The proofs take Stet's libraries at their word, including the store, sign-in and
   line and words are only tested, and so is that other names with a `;` and other `;` lines pass.
 
 **The emails**
-- Splitting results into parts loses no byte, repeats none, and cuts no line. That the longest row
-  fits in a part is only tested.
+- Splitting results into parts loses no byte, repeats none, and cuts no line. Only a part of one row
+  can be over the size that's asked for.
 - The job that mails a digest counts an email only when the relay has accepted it. No route or job
   marks a digest `sent` until an email has been counted for each of its parts. What's in each email
   is only tested. So are that it goes in the end, and the lines that hand the job to its queue.
@@ -120,14 +157,16 @@ The proofs take Stet's libraries at their word, including the store, sign-in and
 Besides what's named above:
 - The table of masses, against the residues' chemical formulas.
 - The whole CSV and the counts, against a slow model that tries every substring, on proteins of up
-  to 3,000 residues.
+  to 3,000 residues, and with modifications on short ones.
 - That an accepted digest is emailed whole, despite crashes, power losses, disk faults, lost calls
   and days of downtime, and is shown as undeliverable if the relay refuses one of its parts.
 - That a digest which waited through an upgrade is emailed, with the results or the refusal that the
   same upload would now get, and that no fault of the server's makes a good one `unreadable_upload`.
-  The earlier release in these tests is a stand-in that accepts any files.
+  The earlier release in these tests is a stand-in that accepts any files, and saves this release's
+  types. That earlier data can be read is checked by the compiler, against saved/.
 - That labs take turns, that two digests run at once, and that no lab has both.
 - That deleting a digest stops its search, and that deleted digests leave the line and no others do.
 - That no route's reply tells anyone else that a digest exists. How long a reply or a digest takes
   isn't covered, so the wait in line shows that other labs have work.
-- The largest upload and nearly the largest results, through the built server.
+- The largest upload and nearly the largest results, through the built server, and outside the gate,
+  that the upload with the most forms finishes and is emailed.

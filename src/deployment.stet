@@ -14,7 +14,7 @@ pub fn read() -> Deployment {
     else fail settings.invalid("MAIL_FROM", "it isn't set")
   Deployment {
     sender,
-    // The least has room for the longest row. The default is under 10 MB once it's in base64.
+    // The least has room for the longest unmodified row. The default is under 10 MB in base64.
     max_attachment_bytes: settings.int("MAX_ATTACHMENT_BYTES", 30_000, 1_000_000_000)
       else 7_000_000,
     // Their working copy is saved in one change, which can be at most 64 MiB.
