@@ -1,11 +1,10 @@
 # Notes
 
 ## Open questions about the spec
-- May an attachment be over `MAX_ATTACHMENT_BYTES` if it has only one row? A negative shift lets a
-  peptide of 100,000 residues match, and its row takes about 103,000 bytes, where the setting may be
-  as low as 30,000. For now that row gets an email to itself, so that the digest still finishes and
-  no match is left out. The other way is to raise the setting's minimum, which would stop a server
-  that has a lower one from starting.
+- Is a match decided on my mass as it's written, or on `observed_uda`? For now it's the mass as it's
+  written, since rule 4 and SPEC.md allow no rounding there. So at 0 ppm, `1162.6233891` doesn't match
+  a peptide of 1162.623389. And at the very edge of the tolerance, only one of two masses with the same
+  `observed_uda` may match, and a row's errors may be over the tolerance by up to half a microdalton.
 
 ## Rules that must always hold
 1. My protein is cut after every K or R that isn't followed by P, and nowhere else. With no missed
@@ -23,12 +22,19 @@
 9. No form has more shifts than its residues or my limit allow.
 10. A row's expected mass is exactly its peptide's mass, plus the shifts that it lists, plus any
     proton.
+11. A list whose masses have at most six decimals gives exactly the results that it gave before more
+    were allowed.
+12. Every mass keeps its own number and its own rows, even if two round to the same microdalton.
 
 ## Other rules
 The owner has decided these:
 - The tolerance is a share of a form's expected mass, and not of the observed one. A difference of
   exactly the tolerance is a match.
 - Masses are monoisotopic, and either neutral or MH+. A researcher has to convert any other ion's.
+- A mass is from 0.000001 to 1,000,000 daltons as it's written, with up to 15 decimals once any
+  exponent is applied. Zeros past the fifteenth are ignored, and any other digit there is refused.
+- `observed_uda` is my mass rounded to the nearest microdalton, and a half goes to the even one. Both
+  errors are worked out from it. One form's rows are in order of it, and then of `observation_number`.
 - A modification's letter stands only for itself, even I, J and L. Modifications never change where
   trypsin cuts.
 - A letter that's in both lists of modifications is a mistake in `variable_modifications`.
@@ -43,6 +49,7 @@ The owner has decided these:
 - Results that don't fit in an email are split over several. Past the limit on their total size the
   digest fails, and they're never shortened. A search of 20,000 proteins can reach it with 10,000
   masses, at 2 missed cleavages and 10 ppm.
+- A single row that's too long for an attachment gets an email to itself.
 - Anyone who shows that an email address is theirs may have an account. There's no password reset.
   Each account has a quota, and there's no limit on all accounts together.
 
@@ -63,18 +70,17 @@ And these were chosen where the spec is silent:
   is met as a mistake at the next line that has residues.
 - U and O are selenocysteine and pyrrolysine, and J weighs what I and L do. Trypsin cuts between K or
   R and an X.
-- In a list of masses, blank lines and lines that begin with `#` are ignored. A mass is over 0 and at
-  most 1,000,000 daltons. One with a digit other than 0 past its sixth decimal is refused, and not
-  rounded.
-- A shift's number is read as a mass's is, so `C+.5` and `C+5e1` are taken. It's always shown with
+- In a list of masses, blank lines and lines that begin with `#` are ignored. An exponent has at most
+  three digits.
+- A shift's number is spelled as a mass's is, so `C+.5` and `C+5e1` are taken. It's always shown with
   six decimals, so a summary and an email give `M+16` as `M+16.000000`.
 - A list of modifications that has only spaces is empty. One with nothing before or after a comma is
   refused.
 - A setting that's sent as a file is refused. An unknown field is named before any other mistake in
   the form's fields.
 - A form is listed once for each place that its peptide occurs and each observation that it matches,
-  even if two observations are equal. Rows are in order of protein, position, each variable
-  modification's count in turn, and observed mass.
+  even if two observations are equal. Forms are in order of protein, position, and each variable
+  modification's count in turn.
 - The two extra columns are there whenever a modification is given, even if no form can carry it.
 - A protein's name that a spreadsheet could run as a formula gets a `'` before it in the results.
 - A digest's name is 1 to 80 ASCII letters, digits, hyphens, underscores and dots.
