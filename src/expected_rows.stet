@@ -43,17 +43,20 @@ spec fn peptide_rows(protein: Protein, peptide: Peptide, query: Query) -> [u8] {
     .flat_map(tally => form_rows(protein, peptide, tally, query))
 }
 
-// A form has a row for each observation that it matches, lightest first.
+// A form has a row for each observation that it matches. The claims of `in_row_order` give their
+// order.
 spec fn form_rows(protein: Protein, peptide: Peptide, tally: Tally, query: Query) -> [u8] {
   (sequence, chemistry) = (residues_of(protein, peptide), query.settings.chemistry)
   mass = unmodified_mass(sequence)
   expected = mass + forms.added_mass(chemistry, sequence, tally)
-  query.observations.by_mass
-    .filter(observation => matching.is_match(observation.mass, expected, query.settings.tolerance))
-    .flat_map(observation => {
-      row(protein, peptide, mass, expected, observation)
-        + row_end(chemistry, sequence, tally, expected)
-    })
+  matches = query.observations.by_mass.filter(
+    observation => matching.is_match(observation.mass, expected, query.settings.tolerance)
+  )
+  ordered = known_row_order(matches) else return []
+  ordered.flat_map(observation => {
+    row(protein, peptide, mass, expected, observation)
+      + row_end(chemistry, sequence, tally, expected)
+  })
 }
 
 spec fn unmodified_mass(sequence: [Residue]) -> Int {
@@ -68,9 +71,13 @@ spec fn row(
   expected: Int,
   observation: Observation,
 ) -> [u8] {
-  if not (0 < expected <= Int.max_value()) { return [] }
+  shown = observed.nearest(observation.mass)
+  if not (0 < expected <= Int.max_value() and Int.min_value() <= shown <= Int.max_value()) {
+    return []
+  }
+
   name = known_name_cell(protein) else return []
-  ppm = known_ppm_cell(observation, expected) else return []
+  ppm = known_ppm_cell(shown, expected) else return []
   cell(name.bytes)
     + number_cell(protein.number)
     + number_cell(peptide.start + 1)
@@ -79,8 +86,8 @@ spec fn row(
     + number_cell(peptide.missed_cleavages)
     + number_cell(mass)
     + number_cell(observation.number)
-    + number_cell(observation.mass)
-    + number_cell(observation.mass - expected)
+    + number_cell(shown)
+    + number_cell(shown - expected)
     + ppm.bytes
 }
 
@@ -109,9 +116,11 @@ fn known_peptides(protein: Protein, settings: Settings) -> List<Peptide>? {
   trypsin.digest(protein.sequence, settings.missed_cleavages)
 }
 
+fn known_row_order(matches: [Observation]) -> List<Observation>? { matching.in_row_order(matches) }
+
 fn known_name_cell(protein: Protein) -> Text? { name_cell(protein.name) }
 
-fn known_ppm_cell(observation: Observation, mass: Int) -> Text? { ppm_cell(observation, mass) }
+fn known_ppm_cell(shown: Int, mass: Int) -> Text? { ppm_cell(shown, mass) }
 
 fn known_modifications_cell(chemistry: Chemistry, sequence: [Residue], tally: Tally) -> Text? {
   modifications_cell(chemistry.carried(sequence, tally))

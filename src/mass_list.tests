@@ -3,14 +3,16 @@ fn refusal(file: Str) -> Text {
   "it was read"
 }
 
-test "daltons are read exactly, as microdaltons" {
+fn whole(microdaltons: [Int]) -> List<Femtodaltons> { microdaltons.map(observed.from_microdaltons) }
+
+test "daltons are read exactly" {
   expect read("799.359964\n0.000001\n1000000\n57.1")
-    == [799_359_964, 1, 1_000_000_000_000, 57_100_000]
-  expect read("\u{feff}# spot 4\r\n\r\n 2.5 \r\n2.5\r\n") == [2_500_000, 2_500_000]
+    == whole([799_359_964, 1, 1_000_000_000_000, 57_100_000])
+  expect read("\u{feff}# spot 4\r\n\r\n 2.5 \r\n2.5\r\n") == whole([2_500_000, 2_500_000])
 }
 
 test "a comment ends at a lone CR" {
-  expect read("# spot 1\r1\r2\r" + "# spot 2\n3\n") == [1_000_000, 2_000_000, 3_000_000]
+  expect read("# spot 1\r1\r2\r" + "# spot 2\n3\n") == whole([1_000_000, 2_000_000, 3_000_000])
 }
 
 test "a line that isn't a mass is refused, and never rounded" {

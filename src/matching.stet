@@ -1,4 +1,5 @@
-// Which observed masses a peptide matches. All masses are in microdaltons.
+// Which observed masses a peptide matches. A peptide's mass is in microdaltons.
+import ./observed { Femtodaltons, nearest }
 
 pub const max_tolerance_ppm = 100_000
 
@@ -7,16 +8,12 @@ pub type Ppm = Decimal(3)
 pub type Tolerance = Ppm where 0 <= it <= max_tolerance_ppm
 
 // `number` is its place in the researcher's list, from 1.
-pub data Observation { number: Size, mass: Int }
+pub data Observation { number: Size, mass: Femtodaltons }
 
 // The rule of SPEC.md. A claim's arithmetic is exact.
-pub spec fn is_match(observed: Int, mass: Int, tolerance: Tolerance) -> Bool {
-  max(observed - mass, mass - observed) * 1_000_000 * 1_000 <= tolerance.units * mass
-}
-
-// Whether `difference` is more than the tolerance allows a peptide of this mass.
-fn exceeds(difference: i128, mass: Int, tolerance: Tolerance) -> Bool {
-  difference * 1_000_000_000 > i128(tolerance.units) * mass
+pub spec fn is_match(measured: Femtodaltons, mass: Int, tolerance: Tolerance) -> Bool {
+  exact = mass * 1_000_000_000
+  max(i128(measured) - exact, exact - i128(measured)) * 1_000_000 * 1_000 <= tolerance.units * exact
 }
 
 // A researcher's observations, ready to be searched.
@@ -25,12 +22,12 @@ pub type Observations { pub readonly by_mass: List<Observation> }
     every j in i..@by_mass.size { @by_mass[i].mass <= @by_mass[j].mass }
   }
 
-pub fn Observations.new(masses: [Int]) -> Observations {
+pub fn Observations.new(masses: [Femtodaltons]) -> Observations {
   claim is_permutation(result.by_mass, range_list(0, masses.size)
     .map(at => Observation { number: at + 1, mass: masses[at] }))
 
   var by_mass = List.filled_by(masses.size, at => Observation { number: at + 1, mass: masses[at] })
-  by_mass.sort_by_int(observation => observation.mass)
+  by_mass.sort_by(observation => observation.mass)
   Observations { by_mass }
 }
 
@@ -41,18 +38,32 @@ pub fn Observations.matching(self, mass: Int, tolerance: Tolerance) -> [Observat
 
   // Whatever the tolerance, a perfect measurement is never missed, and a wild one never counts.
   claim every observation in @by_mass {
-    if observation.mass == mass { result.has(observation) }
+    if i128(observation.mass) == mass * 1_000_000_000 { result.has(observation) }
   }
 
-  claim every observation in result { 9 * mass <= 10 * observation.mass <= 11 * mass }
+  claim every observation in result {
+    mass * 900_000_000 <= i128(observation.mass) <= mass * 1_100_000_000
+  }
 
-  // Masses are whole numbers, so dropping the margin's fraction loses no match.
-  lightest = mass - Int(i128(tolerance.units) * mass / 1_000_000_000)
+  // A thousandth of a ppm of a microdalton is exactly a femtodalton.
+  margin = Femtodaltons(i128(tolerance.units) * mass)
+  exact = observed.from_microdaltons(mass)
+  (lightest, heaviest) = (exact - margin, exact + margin)
   start = @by_mass.partition_point(it => it.mass < lightest)
   var end = start
-  while end < @by_mass.size and not exceeds(i128(@by_mass[end].mass) - mass, mass, tolerance) {
-    end += 1
-  }
+  while end < @by_mass.size and @by_mass[end].mass <= heaviest { end += 1 }
 
   @by_mass[start..end]
+}
+
+// Returns a form's matches in order of their rounded masses, and then of their numbers.
+// `by_mass` can't be kept in this order, or a lookup would have to step over any number of masses
+// that round as a match does, but aren't one.
+pub fn in_row_order(matches: [Observation]) -> List<Observation> {
+  // None is lost, or merged with another that rounds the same.
+  claim is_permutation(result, matches)
+
+  claim result.sorted((a, b) => (nearest(a.mass), a.number) < (nearest(b.mass), b.number))
+
+  matches.sorted_by(it => (it.mass.rounded(), it.number))
 }

@@ -1,6 +1,15 @@
 // Returns the places in `masses` of those that match.
 fn matches(masses: [Int], mass: Int, tolerance: Tolerance) -> List<Int> {
-  Observations(masses).matching(mass, tolerance).map(observation => observation.number)
+  exact_matches(masses.map(observed.from_microdaltons), mass, tolerance)
+}
+
+fn exact_matches(masses: [Femtodaltons], mass: Int, tolerance: Tolerance) -> List<Int> {
+  in_row_order(Observations(masses).matching(mass, tolerance)).map(it => it.number)
+}
+
+// Returns masses that are these many femtodaltons from a kilodalton.
+fn near_kilodalton(differences: [Int]) -> List<Femtodaltons> {
+  differences.map(difference => observed.from_microdaltons(kilodalton) + Femtodaltons(difference))
 }
 
 const kilodalton = 1_000_000_000
@@ -15,6 +24,23 @@ test "a difference of exactly the tolerance matches, and a microdalton more does
 test "the tolerance isn't rounded up to a whole microdalton" {
   mass = kilodalton - 1  // 10 ppm of this is 9,999.99999 microdaltons.
   expect matches([mass + 9_999, mass + 10_000, mass - 10_000], mass, 10) == [1]
+}
+
+test "a mass isn't rounded into the tolerance, or out of it" {
+  expect exact_matches(near_kilodalton([1, 0, -1]), kilodalton, 0) == [2]
+
+  // These round to 10,000 microdaltons from it, but are a femtodalton further.
+  edge = 10_000_000_000_000
+  expect exact_matches(near_kilodalton([edge + 1, -edge - 1]), kilodalton, 10).is_empty()
+
+  // The first is exactly 10 ppm over this mass, and rounds to more.
+  (mass, over) = (kilodalton - 1, edge - 1_000_000_000 - 10_000)
+  expect exact_matches(near_kilodalton([over, over + 1]), mass, 10) == [1]
+}
+
+test "masses that round to the same microdalton all match, in order of their numbers" {
+  masses = near_kilodalton([600_000_000, 400_000_000, 0, -400_000_000, -600_000_000])
+  expect exact_matches(masses, kilodalton, 1) == [5, 2, 3, 4, 1]
 }
 
 test "a mass that's listed twice matches twice" {

@@ -5,6 +5,7 @@ import csv
 import ./fasta { Protein }
 import ./forms { Chemistry, Tally }
 import ./matching { Observation, Observations, Ppm, Tolerance }
+import ./observed { Femtodaltons }
 import ./residues { Residue }
 import ./trypsin { Peptide }
 
@@ -44,12 +45,17 @@ type Query { settings: Settings, observations: Observations, tallies: List<Tally
     @tallies.has(tally) == forms.is_within_limit(@settings.chemistry, tally)
   }
 
-fn Query.new(masses: [Int], settings: Settings) -> Query {
+fn Query.new(masses: [Femtodaltons], settings: Settings) -> Query {
   Query { settings, observations: Observations(masses), tallies: settings.chemistry.tallies() }
 }
 
 // Returns all of the matches, or fails if they take more than `max_bytes`.
-pub fn run(fasta_file: [u8], masses: [Int], settings: Settings, max_bytes: Size) -> Results {
+pub fn run(
+  fasta_file: [u8],
+  masses: [Femtodaltons],
+  settings: Settings,
+  max_bytes: Size,
+) -> Results {
   // Every match of every form of every peptide has its row, in order, and there are no others.
   claim if succeeds {
     result.csv.bytes
@@ -133,7 +139,8 @@ fn add_form(edit results: Results, protein: Protein, form: Form, query: Query, m
       == (old results).csv.bytes + form_rows(protein, form.peptide, form.tally, query)
   }
 
-  for observation in query.observations.matching(form.expected, query.settings.tolerance) {
+  matches = query.observations.matching(form.expected, query.settings.tolerance)
+  for observation in matching.in_row_order(matches) {
     results.counts.matches += 1
     add_row(edit results.csv, protein, form, observation)
     end_row(edit results.csv, protein, form, query.settings.chemistry)
@@ -149,12 +156,12 @@ fn add_row(edit rows: Text, protein: Protein, form: Form, observation: Observati
 
   Form { peptide, mass, expected, .. } = form
   letters = residues.spell(protein.sequence[peptide.start..peptide.end])
-  difference = observation.mass - expected
+  shown = observation.mass.rounded()
 
   // Biologists count positions from 1, and include the last.
   rows.add("{name_cell(protein.name)},{protein.number},{peptide.start + 1},{peptide.end},")
   rows.add("{letters},{peptide.missed_cleavages},{mass},")
-  rows.add("{observation.number},{observation.mass},{difference},{ppm_cell(observation, expected)}")
+  rows.add("{observation.number},{shown},{shown - expected},{ppm_cell(shown, expected)}")
 }
 
 fn end_row(edit rows: Text, protein: Protein, form: Form, chemistry: Chemistry) {
@@ -175,9 +182,9 @@ fn modifications_cell(carried: [forms.Carried]) -> Text {
 }
 
 // This is rounded, but it's only shown, and decides nothing.
-fn ppm_cell(observation: Observation, mass: Int) -> Text {
-  ppm = Ppm.from_ratio((observation.mass - mass) * 1_000_000, mass, :half_even)
-    else panic("a match's error is within the tolerance")
+fn ppm_cell(shown: Int, mass: Int) -> Text {
+  ppm = Ppm.from_ratio((shown - mass) * 1_000_000, mass, :half_even)
+    else panic("a match's error is within a microdalton of the tolerance")
   ppm.text()
 }
 

@@ -3,6 +3,8 @@ import ./modifications { Modification, Shift }
 
 const roomy = 1 << 30
 
+fn microdaltons(masses: [Int]) -> List<Femtodaltons> { masses.map(observed.from_microdaltons) }
+
 fn rows_of(results: Results, settings: Settings = exact) -> List<Text> {
   rows = results.csv.strip_prefix(settings.header()) else panic("it starts with the header")
   rows.lines().map(line => Text(line))
@@ -11,7 +13,7 @@ fn rows_of(results: Results, settings: Settings = exact) -> List<Text> {
 test "each match has its position and its error" {
   file = ">first\nGKLVNELTEFAKPEPTIDER\n>second\nMRLVNELTEFAKAXK\n"
   settings = Settings { missed_cleavages: 1, tolerance: 10 }
-  results = run(file, [1_162_620_000, 5_000_000, 203_126_992], settings, roomy)
+  results = run(file, microdaltons([1_162_620_000, 5_000_000, 203_126_992]), settings, roomy)
   expect rows_of(results) == [
     "first,1,1,2,GK,0,203126992,3,203126992,0,0.000",
     "second,2,3,12,LVNELTEFAK,0,1162623389,1,1162620000,-3389,-2.915",
@@ -28,21 +30,27 @@ test "the header names a row's cells in their order" {
 const exact = Settings { missed_cleavages: 0, tolerance: 0 }
 const glycine = 75_032_029
 
-expect run(">p\nA", [glycine], exact, roomy).csv == plain_header
+expect run(">p\nA", microdaltons([glycine]), exact, roomy).csv == plain_header
 
 test "a protein's name can't add a column or run as a formula" {
-  expect rows_of(run(">=a,b\nG", [glycine], exact, roomy))[0].starts_with(`"'=a,b",1,1,1,G,`)
+  expect rows_of(run(">=a,b\nG", microdaltons([glycine]), exact, roomy))[0]
+    .starts_with(`"'=a,b",1,1,1,G,`)
 }
 
 test "results that are too large fail, and are never cut short" {
-  whole = run(">p\nG\n>q\nG", [glycine], exact, roomy)
-  expect run(">p\nG\n>q\nG", [glycine], exact, whole.csv.size) == whole
-  expect run(">p\nG\n>q\nG", [glycine], exact, whole.csv.size - 1) fails TooManyMatches {}
+  whole = run(">p\nG\n>q\nG", microdaltons([glycine]), exact, roomy)
+  expect run(">p\nG\n>q\nG", microdaltons([glycine]), exact, whole.csv.size) == whole
+  expect run(
+    ">p\nG\n>q\nG",
+    microdaltons([glycine]),
+    exact,
+    whole.csv.size - 1,
+  ) fails TooManyMatches {}
 }
 
 test "the heaviest match at the widest tolerance is written" {
   settings = Settings { missed_cleavages: 0, tolerance: matching.max_tolerance_ppm }
-  results = run(">p\n{"G".repeat(19_485)}", [1_000_000_000_000], settings, roomy)
+  results = run(">p\n{"G".repeat(19_485)}", microdaltons([1_000_000_000_000]), settings, roomy)
   expect rows_of(results)[0].ends_with(",-111081236605,-99975.801")
 }
 
@@ -121,9 +129,17 @@ fn model_ppm(difference: Int, mass: Int) -> Text {
   "{sign}{units / 1_000}.{(units % 1_000).zero_pad(3)}"
 }
 
-fn model(proteins: [List<Letter>], masses: [Int], settings: Settings) -> (List<Text>, Counts) {
+const billion = 1_000_000_000  // femtodaltons in a microdalton
+
+// The nearest microdalton, with a half going to the even one.
+fn model_observed(mass: i128) -> Int {
+  up = Int((mass + billion / 2) / billion)
+  if mass % billion == billion / 2 and up % 2 == 1 { up - 1 } else { up }
+}
+
+fn model(proteins: [List<Letter>], masses: [i128], settings: Settings) -> (List<Text>, Counts) {
   var rows = List<Text>(), counts = Counts { proteins: proteins.size }
-  lightest_first = List.filled_by(masses.size, at => (masses[at], at + 1)).sorted()
+  in_order = List.filled_by(masses.size, at => (model_observed(masses[at]), at + 1)).sorted()
   for index, protein in proteins {
     for start in 0..protein.size {
       if start > 0 and not model_cuts_before(protein, start) { continue }
@@ -145,11 +161,12 @@ fn model(proteins: [List<Letter>], masses: [Int], settings: Settings) -> (List<T
         mass = model_mass(peptide)
         place = "p,{index + 1},{start + 1},{end},{model_text(peptide)},{missed},{mass}"
         for (expected, more) in model_forms(peptide, settings.chemistry) {
-          for (observed, number) in lightest_first {
-            difference = observed - expected
-            if i128(difference.abs()) * 1_000_000_000 <= i128(settings.tolerance.units) * expected {
+          for (shown, number) in in_order {
+            (written, wanted) = (masses[number - 1], i128(expected) * billion)
+            if (written - wanted).abs() * 1_000_000_000 <= wanted * settings.tolerance.units {
+              difference = shown - expected
               ppm = model_ppm(difference, expected)
-              rows.push("{place},{number},{observed},{difference},{ppm}{more}")
+              rows.push("{place},{number},{shown},{difference},{ppm}{more}")
             }
           }
         }
@@ -161,18 +178,23 @@ fn model(proteins: [List<Letter>], masses: [Int], settings: Settings) -> (List<T
   (rows, counts)
 }
 
-// The masses on each side of each edge of the tolerance.
-fn edge_masses(peptide: [Letter], settings: Settings) -> List<Int> {
+// The masses on each side of each edge of the tolerance, to the microdalton and to the femtodalton,
+// and the two that are half a microdalton from the form's.
+fn edge_masses(peptide: [Letter], settings: Settings) -> List<i128> {
   model_forms(peptide, settings.chemistry).flat_map(((mass, _)) => {
-    edge = Int(i128(mass) * settings.tolerance.units / 1_000_000_000)
-    [mass + edge + 1, mass + edge, mass - edge, mass - edge - 1]
+    edge = i128(mass) * settings.tolerance.units
+    whole_edge = edge / billion * billion
+    [whole_edge + billion, whole_edge, edge + 1, edge, billion / 2].flat_map(distance => [
+      i128(mass) * billion + distance,
+      i128(mass) * billion - distance,
+    ])
   })
 }
 
 // Returns the rows that both found.
-fn compare_with_model(proteins: [List<Letter>], masses: [Int], settings: Settings) -> List<Text> {
+fn compare_with_model(proteins: [List<Letter>], masses: [i128], settings: Settings) -> List<Text> {
   file = proteins.map(protein => ">p\n{model_text(protein)}").join("\n")
-  results = run(file, masses, settings, roomy)
+  results = run(file, masses.map(mass => Femtodaltons(mass)), settings, roomy)
   (rows, counts) = model(proteins, masses, settings)
   expect rows_of(results, settings) == rows
   expect results.counts == counts
@@ -219,7 +241,7 @@ test "a search agrees with the model" (
   settings = Settings { missed_cleavages, tolerance, chemistry }
 
   // Observe the first protein's beginnings and ends.
-  var masses = List<Int>()
+  var masses = List<i128>()
   for at in 0..first.size {
     masses.append(edge_masses(first[..=at], settings) + edge_masses(first[at..], settings))
   }
@@ -269,7 +291,7 @@ test "a search of long proteins agrees with the model, at each limit on missed c
   cuts = List
     .filled_by(last.size + 1, at => at)
     .filter(at => at == 0 or at == last.size or model_cuts_before(last, at))
-  var masses = List<Int>()
+  var masses = List<i128>()
   for at, start in cuts {
     for end in cuts[at + 1..].first_items(limit + 2) {
       masses.append(edge_masses(last[start..end], settings))
