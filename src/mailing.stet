@@ -169,6 +169,7 @@ fn results_text(name: Str, settings: search.Settings, counts: search.Counts) -> 
     Matches: {counts.matches}
 
     Positions count from 1. {about_masses(chemistry)}
+    Your masses were matched as you uploaded them, before any rounding.
 
     """
 }
@@ -181,7 +182,8 @@ fn about_masses(chemistry: Chemistry) -> Text {
   if chemistry.is_plain() {
     return """
       Masses are neutral and monoisotopic, in microdaltons.
-      An error is the observed mass less the peptide's.
+      observed_uda is your mass, rounded to the nearest microdalton.
+      An error is observed_uda less the peptide's mass.
       """
   }
 
@@ -194,8 +196,8 @@ fn about_masses(chemistry: Chemistry) -> Text {
     Masses are monoisotopic, in microdaltons.
     mass_uda is the peptide's neutral mass, without modifications.
     expected_uda is that plus the row's modifications{proton}, and is {chemistry.ion.label}.
-    observed_uda is your mass as you uploaded it, and was taken to be {chemistry.ion.label}.
-    An error is the observed mass less the expected one.
+    observed_uda is your mass, rounded to the nearest microdalton, and was taken to be {chemistry.ion.label}.
+    An error is observed_uda less expected_uda.
     """
 }
 

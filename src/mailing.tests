@@ -86,14 +86,17 @@ test "an email says what its masses are" with scenarios {
     [neutral, protonated] = since.outgoing_calls("MAIL") else panic("there weren't two")
     expect neutral.body.contains("Ion: neutral\n") and neutral.body.contains("""
       Positions count from 1. Masses are neutral and monoisotopic, in microdaltons.
-      An error is the observed mass less the peptide's.
+      observed_uda is your mass, rounded to the nearest microdalton.
+      An error is observed_uda less the peptide's mass.
+      Your masses were matched as you uploaded them, before any rounding.
       """)
     expect protonated.body.contains("Ion: MH+\n") and protonated.body.contains("""
       Positions count from 1. Masses are monoisotopic, in microdaltons.
       mass_uda is the peptide's neutral mass, without modifications.
       expected_uda is that plus the row's modifications and a proton, and is MH+.
-      observed_uda is your mass as you uploaded it, and was taken to be MH+.
-      An error is the observed mass less the expected one.
+      observed_uda is your mass, rounded to the nearest microdalton, and was taken to be MH+.
+      An error is observed_uda less expected_uda.
+      Your masses were matched as you uploaded them, before any rounding.
       """)
   })
 }
