@@ -1,3 +1,5 @@
+import decimal
+
 fn refusal(file: Str) -> Text {
   _ = read(file) catch e { return e.public_message() }
   "it was read"
@@ -15,14 +17,72 @@ test "a comment ends at a lone CR" {
   expect read("# spot 1\r1\r2\r" + "# spot 2\n3\n") == whole([1_000_000, 2_000_000, 3_000_000])
 }
 
-test "a line that isn't a mass is refused, and never rounded" {
-  line = each("1.0000001", "1,5", "800.4 1200", "NaN", "mass", "99999999999999999999")
-  expect refusal("1\n{line}") == "line 2: it isn't one number with at most 6 decimals"
+test "a mass has up to 15 decimals once its exponent is applied, and then any zeros" {
+  line = each(
+    "1162.623388500000001",
+    "+001162.623388500000001{"0".repeat(2_000)}",
+    "1.162623388500000001e3",
+    "1162623388500000001E-015",
+    ".{"0".repeat(995)}1162623388500000001e+999",
+  )
+  expect read(line) == [1_162_623_388_500_000_001]
 }
 
-test "a mass has to be in range" {
-  expect refusal(each("0", "-1", "1000000.000001"))
-    == "line 1: a mass has to be over 0 and at most 1000000 daltons"
+test "a line that isn't a mass is refused, and never rounded" {
+  line = each(
+    "1.0000000000000001",
+    "1.000000000000001e-1",
+    "1.{"0".repeat(2_000)}1",
+    "1e-999",
+    "1e0003",
+    "1,5",
+    "800.4 1200",
+    "NaN",
+    "mass",
+    ".",
+    "1e",
+  )
+  expect refusal("1\n{line}") == "line 2: it isn't one number with at most 15 decimals"
+}
+
+test "a mass has to be in range as it's written" {
+  line = each(
+    "0",
+    "-1",
+    "0e999",
+    "0.000000999999999",
+    "1000000.000000000000001",
+    "1000000.000001",
+    "99999999999999999999",
+    "9".repeat(2_000),
+    "1e999",
+  )
+  expect refusal(line) == "line 1: a mass has to be from 0.000001 to 1000000 daltons"
+}
+
+type InRange = i128 where 1_000_000_000 <= it <= 1_000_000_000_000_000_000_000
+
+test "every mass that's in range reads back" (mass: InRange) {
+  expect read(decimal.text(mass, 15)) == [Femtodaltons(mass)]
+}
+
+// Earlier releases read a mass with `Daltons.read`.
+test "a line that earlier releases took is the same mass, and the only new ones have more decimals" {
+  for sign in ["", "+", "-", "+-"] {
+    for digits in [
+      "", ".", "0", "1", "1.", ".5", "007.250", "1000000", "1.2345678", "1.2.3", "1 ",
+    ] {
+      for exponent in ["", "e", "e+", "e0", "E3", "e+006", "e-6", "e-07", "e0001", "e1.0", "e1e1"] {
+        line = "{sign}{digits}{exponent}"
+        now = read_mass(line)
+        if Daltons.read(line) is some(was) and 0 < was <= 1_000_000 {
+          expect now == :mass(observed.from_microdaltons(was.units))
+        } else if now is :mass(mass) {
+          expect i128(mass) % 1_000_000_000 != 0
+        }
+      }
+    }
+  }
 }
 
 test "a list has 1 to 100,000 masses" {

@@ -1,3 +1,6 @@
+import server/scenarios { TestClient }
+import ./scenes { Form, finished, one_protein, sign_up, submit, with_server }
+
 fn rounded(femtodaltons: i128) -> Int { Femtodaltons(femtodaltons).rounded() }
 
 test "a mass is rounded to the nearest microdalton, and a half to the even one" {
@@ -7,4 +10,90 @@ test "a mass is rounded to the nearest microdalton, and a half to the even one" 
 
 test "whole microdaltons are left as they are" (mass: Int) {
   expect from_microdaltons(mass).rounded() == mass
+}
+
+// The rest send long masses through the server.
+
+fn observing(masses: Str) -> Form { one_protein("LVNELTEFAK", masses) }
+
+const peptide = "a,1,1,10,LVNELTEFAK,0,1162623389"
+
+// Submits the form under this name, and returns the rows of its results.
+fn rows_for(client: TestClient, name: Str, form: Form) -> List<Text> {
+  expect submit(client, name, form).status() == 201
+  _ = finished(client, name)
+  client.get("/digests/{name}/matches").body.lines()[1..].map(row => Text(row))
+}
+
+test "a long mass is rounded in its row, but not in its file or to tell a repeat" with scenarios {
+  with_server(() => {
+    (ann, form) = (sign_up("ann"), observing("1162.62000049 500.123456789"))
+    expect rows_for(ann, "gel", form) == ["{peptide},1,1162620000,-3389,-2.915"]
+    expect ann.get("/digests/gel/masses").body == form.masses
+    expect submit(ann, "gel", form).status() == 200
+    expect submit(ann, "gel", observing("1162.62 500.123457")).status() == 409
+  })
+}
+
+test "rows are in order of their rounded masses, and each mass keeps its own" with scenarios {
+  with_server(() => {
+    ann = sign_up("ann")
+    expect rows_for(ann, "halves", observing("1162.6233885 1162.6233895 1162.623388500000001")) == [
+      "{peptide},1,1162623388,-1,-0.001",
+      "{peptide},3,1162623389,0,0.000",
+      "{peptide},2,1162623390,1,0.001",
+    ]
+    expect rows_for(ann, "ties", observing("1162.6230004 1162.623 1162.6229996"))
+      == [1, 2, 3].map(number => "{peptide},{number},1162623000,-389,-0.335")
+    expect rows_for(ann, "spellings", observing("1.16262000049e3 1162.62000049000000000000"))
+      == [1, 2].map(number => "{peptide},{number},1162620000,-3389,-2.915")
+  })
+}
+
+test "a long mass matches a modified peptide's MH+" with scenarios {
+  more: List<(Text, Text)> = [("ion", "MH+"), ("fixed_modifications", "C+57.021464")]
+  with_server(() => {
+    expect rows_for(sign_up("ann"), "gel", one_protein("YICDNQDTISSK", "1443.6419677734375", more))
+      == ["a,1,1,12,YICDNQDTISSK,0,1385613295,1,1443641968,-67,-0.046,1xC+57.021464,1443642035"]
+  })
+}
+
+test "a match is decided on the mass as it's written" with scenarios {
+  with_server(() => {
+    ann = sign_up("ann")
+    form = Form { ..observing("1162.6233891 1162.623389"), tolerance_ppm: "0" }
+    expect rows_for(ann, "exact", form) == ["{peptide},2,1162623389,0,0.000"]
+
+    // 20 ppm is 23,252.46778 microdaltons, so the first is too far, though it rounds to 23,252.
+    masses = "1162.646641467780001 1162.64664146778"
+    expect rows_for(ann, "out", Form { ..observing(masses), tolerance_ppm: "20" })
+      == ["{peptide},2,1162646641,23252,20.000"]
+
+    // 3 ppm is 3,487.870167, so the first is within it, though it rounds to the second.
+    expect rows_for(ann, "in", Form {
+      ..observing("1162.626876870167 1162.626877"),
+      tolerance_ppm: "3",
+    }) == ["{peptide},1,1162626877,3488,3.000"]
+  })
+}
+
+test "a mass that's too long or out of range is refused, with its line and the limit"
+    with scenarios {
+  with_server(() => {
+    ann = sign_up("ann")
+    for (mass, limit) in [
+      ("1162.6233890000000001", "at most 15 decimals"),
+      ("0.0000009", "from 0.000001 to 1000000"),
+      ("1000000.0000001", "from 0.000001 to 1000000"),
+    ] {
+      reply = submit(ann, "gel", observing("500 {mass}"))
+      expect reply.status() == 400 and reply.text_at("field") == "masses"
+      expect reply.text_at("message").starts_with("masses: line 2: ") and reply.contains(limit)
+    }
+
+    reply = submit(ann, "gel", Form { more: [("fixed_modifications", "C+57.0214641")] })
+    expect reply.status() == 400 and reply.text_at("field") == "fixed_modifications"
+    expect ann.get("/digests").int_at("digests.size") == 0
+    expect rows_for(ann, "gel", observing("0.000001 999999.999999999999999")).is_empty()
+  })
 }
