@@ -16,8 +16,10 @@ pub spec fn is_match(measured: Femtodaltons, mass: Int, tolerance: Tolerance) ->
   max(i128(measured) - exact, exact - i128(measured)) * 1_000_000 * 1_000 <= tolerance.units * exact
 }
 
-// A researcher's observations, ready to be searched.
-pub type Observations { pub readonly by_mass: List<Observation> }
+// A researcher's observations, ready to be searched. Most of a search's time goes on waiting for
+// memory in its lookups, so those read `keys`, which is smaller.
+pub type Observations { pub readonly by_mass: List<Observation>, keys: List<Femtodaltons> }
+  claim @keys == @by_mass.map(observation => observation.mass)
   claim every i in 0..@by_mass.size {
     every j in i..@by_mass.size { @by_mass[i].mass <= @by_mass[j].mass }
   }
@@ -28,7 +30,7 @@ pub fn Observations.new(masses: [Femtodaltons]) -> Observations {
 
   var by_mass = List.filled_by(masses.size, at => Observation { number: at + 1, mass: masses[at] })
   by_mass.sort_by(observation => observation.mass)
-  Observations { by_mass }
+  Observations { keys: by_mass.map(observation => observation.mass), by_mass }
 }
 
 // Returns the observations that match a peptide of this mass, lightest first.
@@ -49,9 +51,9 @@ pub fn Observations.matching(self, mass: Int, tolerance: Tolerance) -> [Observat
   margin = Femtodaltons(i128(tolerance.units) * mass)
   exact = observed.from_microdaltons(mass)
   (lightest, heaviest) = (exact - margin, exact + margin)
-  start = @by_mass.partition_point(it => it.mass < lightest)
+  start = @keys.partition_point(key => key < lightest)
   var end = start
-  while end < @by_mass.size and @by_mass[end].mass <= heaviest { end += 1 }
+  while end < @keys.size and @keys[end] <= heaviest { end += 1 }
 
   @by_mass[start..end]
 }

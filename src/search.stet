@@ -140,6 +140,7 @@ fn add_form(edit results: Results, protein: Protein, form: Form, query: Query, m
   }
 
   matches = query.observations.matching(form.expected, query.settings.tolerance)
+  if matches.is_empty() { return }  // Most forms have none.
   for observation in matching.in_row_order(matches) {
     results.counts.matches += 1
     add_row(edit results.csv, protein, form, observation)
