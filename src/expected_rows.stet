@@ -46,14 +46,27 @@ spec fn peptide_rows(protein: Protein, peptide: Peptide, query: Query) -> [u8] {
 // A form has a row for each observation that it matches. The claims of `in_row_order` give their
 // order.
 spec fn form_rows(protein: Protein, peptide: Peptide, tally: Tally, query: Query) -> [u8] {
-  (sequence, chemistry) = (residues_of(protein, peptide), query.settings.chemistry)
-  mass = unmodified_mass(sequence)
-  expected = mass + forms.added_mass(chemistry, sequence, tally)
+  opaque
+  sequence = residues_of(protein, peptide)
+  expected = unmodified_mass(sequence) + forms.added_mass(query.settings.chemistry, sequence, tally)
   matches = query.observations.by_mass.filter(
     observation => matching.is_match(observation.mass, expected, query.settings.tolerance)
   )
   ordered = known_row_order(matches) else return []
-  ordered.flat_map(observation => {
+  match_rows(protein, peptide, tally, query, ordered)
+}
+
+spec fn match_rows(
+  protein: Protein,
+  peptide: Peptide,
+  tally: Tally,
+  query: Query,
+  matches: [Observation],
+) -> [u8] {
+  (sequence, chemistry) = (residues_of(protein, peptide), query.settings.chemistry)
+  mass = unmodified_mass(sequence)
+  expected = mass + forms.added_mass(chemistry, sequence, tally)
+  matches.flat_map(observation => {
     row(protein, peptide, mass, expected, observation)
       + row_end(chemistry, sequence, tally, expected)
   })
@@ -71,6 +84,7 @@ spec fn row(
   expected: Int,
   observation: Observation,
 ) -> [u8] {
+  opaque
   shown = observed.nearest(observation.mass)
   if not (0 < expected <= Int.max_value() and Int.min_value() <= shown <= Int.max_value()) {
     return []

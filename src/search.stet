@@ -141,7 +141,12 @@ fn add_form(edit results: Results, protein: Protein, form: Form, query: Query, m
 
   matches = query.observations.matching(form.expected, query.settings.tolerance)
   if matches.is_empty() { return }  // Most forms have none.
-  for observation in matching.in_row_order(matches) {
+  spec earlier = results.csv.bytes
+  ordered = matching.in_row_order(matches)
+  for at, observation in ordered {
+    invariant results.csv.bytes
+      == earlier + match_rows(protein, form.peptide, form.tally, query, ordered[..at])
+
     results.counts.matches += 1
     add_row(edit results.csv, protein, form, observation)
     end_row(edit results.csv, protein, form, query.settings.chemistry)
