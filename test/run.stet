@@ -101,6 +101,22 @@ fn check_largest_results(api: web.Client) {
   }
 }
 
+// The most masses, heaviest first. All round to the mass of K, and none is exactly that.
+fn check_crowded_masses(api: web.Client) {
+  var masses = ""
+  for i in reverse 1..=100_000 { masses.add("146.105528{i.zero_pad(9)}\n") }
+
+  submit(api, "ties", ">p\nK", masses)
+  _ = await_log("Digest ties: 100,000 matches")
+  matches = api.request("/digests/ties/matches", web.Request { max_body: 60_000_000 })
+  rows = List.filled_by(100_000, at => "p,1,1,1,K,0,146105528,{at + 1},146105528,0,0.000\r\n")
+  if matches.text().cut('\n').1 != some(rows.join("")) { panic("the tied rows are wrong") }
+
+  // This would take many minutes if each K's lookup stepped over them all.
+  submit(api, "near", ">p\n{"K".repeat(50_000)}\n".repeat(100), masses, tolerance_ppm: "0")
+  _ = await_log("Digest near: 0 matches", limit: 2m)
+}
+
 // The slow digest would take about a minute, and the lab's next one would wait for it.
 fn check_deleting_stops_search(api: web.Client) {
   sequences = ">p\n{"K".repeat(50_000)}\n".repeat(950)
@@ -132,6 +148,7 @@ fn main() {
   }
 
   check_largest_results(api)
+  check_crowded_masses(api)
   check_deleting_stops_search(api)
   if exec.stop(server, :term, 10s) is not :exited(0) { panic("the server didn't stop cleanly") }
 }
