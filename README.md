@@ -27,8 +27,13 @@ The email has the same file attached:
     protein,protein_number,start,end,peptide,missed_cleavages,mass_uda,observation_number,observed_uda,error_uda,error_ppm
     albumin,1,3,12,LVNELTEFAK,0,1162623389,1,1162620000,-3389,-2.915
 
-Positions count from 1, and include `end`. A `_uda` is in microdaltons, and the error is the observed
-mass less the peptide's. `error_ppm` is rounded for display, and decides nothing.
+Positions count from 1, and include `end`. A `_uda` is in microdaltons. `observed_uda` is your mass
+rounded to the nearest one, and a half goes to the even one. The error is `observed_uda` less the
+peptide's mass, and `error_ppm` is that error, rounded for display. A peptide's rows, or each form's,
+are in order of `observed_uda`, and then of `observation_number`.
+
+A match is decided on your mass as you wrote it, before any rounding. So at the edge of the tolerance,
+a row's error may be up to half a microdalton over it, and a mass that only rounds into it has no row.
 
 This searches MH+ masses, with alkylated cysteine and with methionine that may be oxidized:
 
@@ -52,7 +57,7 @@ peptide once, whatever its forms, and its `matches` counts rows.
 | Field | What it takes |
 |-|-|
 | `sequences` | A FASTA file. A protein has up to 100,000 residues, and the whole form up to 50 MB |
-| `masses` | A file of up to 100,000 monoisotopic masses in daltons, one on each line, with up to 6 decimals |
+| `masses` | A file of up to 100,000 monoisotopic masses, one on each line. Each is from 0.000001 to 1,000,000 daltons, with up to 15 decimals once any exponent is applied. Zeros past those are ignored |
 | `missed_cleavages` | 0 to 9 |
 | `tolerance_ppm` | 0 to 100,000, with up to 3 decimals |
 | `ion` | `neutral` or `MH+`. If it's left out or empty, `neutral` |
@@ -112,6 +117,8 @@ The proofs take Stet's libraries at their word, including the store, sign-in and
 - A peptide's mass is the exact sum of the table's residue masses and one water. It has none exactly
   when it has a B, an X or a Z.
 - A mass matches exactly those observations that are within the tolerance, with no rounding.
+- `observed_uda` is the nearest microdalton, with a half going to the even one. A form's rows are in
+  order of it and then of number, and masses that round the same each keep their own.
 - If a search succeeds, its CSV has one row for each match of each allowed form of each peptide in the
   FASTA file, in order, and no other rows. Each has the right peptide, position, masses and error in
   microdaltons. The header, the quoting of a protein's name, `error_ppm` and the counts are only
@@ -158,6 +165,7 @@ Besides what's named above:
 - The table of masses, against the residues' chemical formulas.
 - The whole CSV and the counts, against a slow model that tries every substring, on proteins of up
   to 3,000 residues, and with modifications on short ones.
+- That a mass with up to six decimals is read as it was before more were allowed.
 - That an accepted digest is emailed whole, despite crashes, power losses, disk faults, lost calls
   and days of downtime, and is shown as undeliverable if the relay refuses one of its parts.
 - That a digest which waited through an upgrade is emailed, with the results or the refusal that the
@@ -168,5 +176,5 @@ Besides what's named above:
 - That deleting a digest stops its search, and that deleted digests leave the line and no others do.
 - That no route's reply tells anyone else that a digest exists. How long a reply or a digest takes
   isn't covered, so the wait in line shows that other labs have work.
-- The largest upload and nearly the largest results, through the built server, and outside the gate,
-  that the upload with the most forms finishes and is emailed.
+- The largest upload, nearly the largest results and 100,000 masses that all round the same, through
+  the built server, and outside the gate, that the upload with the most forms finishes and is emailed.
