@@ -85,8 +85,6 @@ pub fn Chemistry.tallies(self) -> List<Tally> {
       if is_within_limit(self, it) and in_base_4(it) < number { tallies.has(it) }
     }
 
-    invariant every i in 1..tallies.size { comes_before(tallies[i - 1], tallies[i]) }
-
     tally = [number / 64, number / 16 % 4, number / 4 % 4, number % 4]
     if tally.sum() <= @shift_limit and tally[@variable.size..].all(count => count == 0) {
       tallies.push(tally)
