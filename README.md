@@ -99,9 +99,10 @@ that the server was upgraded while it waited, and now refuses one of its files. 
 | `QUOTA_BYTES` | Each researcher's room for uploads and results | 1000000000 |
 | `HOST`, `PORT`, `DATA` | Where it listens, and the folder for its data | 127.0.0.1, 8080, data |
 
-A search of 20,000 proteins takes about a second. The slowest upload that we could devise takes about
-30 without modifications, and about 7 minutes with them. The largest takes about 450 MB of memory, and
-holds up other writes for about a second. The gate doesn't run the slowest, but this does:
+A search of 20,000 proteins takes about a second. The slowest upload that we could devise takes 30 to
+60 without modifications, and 7 to 18 minutes with them, depending on the machine. The largest takes
+about 450 MB of memory, and holds up other writes for about a second. The gate doesn't run the slowest,
+but this does:
 
     stet build -o tmp/main && stet build slow/most_forms.stet -o tmp/most_forms
     export PROGRAM=$PWD/tmp/main PORT=8090 URL=http://127.0.0.1:8090

@@ -37,8 +37,8 @@ Line is jobs.Queue {
 
 // Labs take turns, and one lab never has both workers. A mistake in an upload is saved as its
 // digest's outcome, so a job only fails for the server's own trouble, and keeps its place until
-// that's mended. So a search that reached a limit here would never finish. They're over 15 times
-// what slow/most_forms.stet needs.
+// that's mended. So a search that reached a limit here would never finish. They're over 6 times
+// what slow/most_forms.stet needs on a slow machine.
 const line_options = jobs.Options {
   max_concurrent: 2,
   max_concurrent_per_owner: 1,
