@@ -111,51 +111,58 @@ but this does:
 ## What's proved
 The proofs take Stet's libraries at their word, including the store, sign-in and the job queue.
 
+**Your upload**
+- In both files, a line ends at any LF, CR LF or CR, so a header or a comment can't hide the next line.
+- If a list of masses is accepted, none is dropped, repeated or moved.
+- No file is searched that has a PIR header, or a `;` line between two residues of one protein, even if
+  an earlier release accepted it.
+- Once a digest is saved, its settings and its files can't be changed, nor its outcome replaced.
+
+These are only tested: reading the form, reading the number on a line, that good files are accepted,
+which others are refused and in what words, and saving files and results and reading them back.
+
 **The search**
-- A sequence's digest has every peptide that trypsin's rule and the limit allow, once each, and no
-  others. Each has exactly as many sites inside it as it says, and no more than the limit. With no
-  missed cleavages, they join up to give the sequence back.
-- A peptide's mass is the exact sum of the table's residue masses and one water. It has none exactly
+- A protein's digest has every peptide that trypsin's rule and your limit allow, once each, and no
+  others. Each has exactly as many missed cleavages as it says, and no more than the limit. With no
+  missed cleavages, they join up to give the protein back.
+- A peptide's mass is the exact sum of the table's residue masses and one water. It has no mass exactly
   when it has a B, an X or a Z.
-- A mass matches exactly those observations that are within the tolerance, with no rounding.
-- `observed_uda` is the nearest microdalton, with a half going to the even one. A form's rows are in
-  order of it and then of number, and masses that round the same each keep their own.
+- No form has more of a modification than it has residues for, or more variable shifts than your limit.
+  Its expected mass is exactly its peptide's mass, plus its shifts, plus any proton.
+- A form matches exactly those masses that are within the tolerance, with no rounding.
 - If a search succeeds, its CSV has one row for each match of each allowed form of each peptide in the
-  FASTA file, in order, and no other rows. Each has the right peptide, position, masses and error in
-  microdaltons. The header, the quoting of a protein's name, `error_ppm` and the counts are only
-  tested. So is which other files are refused, and when results are too large.
-- No form has more of a modification than it has residues for, or more variable shifts than the limit.
-  That no letter is in two modifications is only tested.
-- A row's expected mass is exactly its peptide's mass, plus the shifts that it lists, plus any proton.
-  How that list is ordered and spelled in the `modifications` cell is only tested.
-- In both files, a line ends at any LF, CR LF or CR, so a header or a comment hides nothing else.
-- If a list of masses is accepted, none is dropped, repeated or moved. Reading one line's number is
-  only tested.
-- A job searches with the settings that are saved with its digest, and no route or job can change
-  those or its files, or replace its outcome. Reading the settings from the form is only tested, and
-  so is saving the files and the results and reading them back.
-- A job only searches sequences that have passed the running release's check of an upload. No
-  file passes that has a PIR header, or a `;` line between two residues of one protein. A refusal's
-  line and words are only tested, and so is that other names with a `;` and other `;` lines pass.
+  FASTA file, in order, and no other rows. Each has the right peptide, position, masses and `error_uda`.
+- `observed_uda` is the nearest microdalton, with a half going to the even one. A form's rows are in
+  order of it and then of `observation_number`, and masses that round the same each keep their own.
+
+It's proved that the search is handed your digest's saved settings. But its first step, which sets up
+those settings and your masses for the rest, is only tested. So it isn't proved that the rules above
+are applied to all of your masses, or with the settings that you chose.
+
+These are only tested too: the CSV's header, the text of its `protein`, `error_ppm` and
+`modifications` cells, the counts, when results are too large, and that no letter is in two
+modifications.
 
 **The emails**
 - Splitting results into parts loses no byte, repeats none, and cuts no line. Only a part of one row
-  can be over the size that's asked for.
-- The job that mails a digest counts an email only when the relay has accepted it. No route or job
-  marks a digest `sent` until an email has been counted for each of its parts. What's in each email
-  is only tested. So are that it goes in the end, and the lines that hand the job to its queue.
-- That job addresses a digest's emails to its researcher and nobody else. That a researcher has to
-  confirm their address is only tested.
+  can be larger than the size that it's split to.
+- A digest isn't shown as `sent` until the relay has accepted as many emails as it has parts.
+- A digest's emails are addressed to its researcher, and to nobody else.
+
+These are only tested: what's in each email, that it's sent in the end, that the job queue passes on
+the relay's answer for the right digest, and that a researcher has to confirm their address.
 
 **Privacy**
-- A saved digest or working copy can only be read for its researcher, or with a job's ticket that
-  names them. This doesn't say who gets a ticket, or follow a digest once it has been read.
+- A saved digest, or the server's working copy of its files, can only be read for its researcher, or
+  by a background job that names them. The proof doesn't cover which researcher a job names, or where
+  the data goes once it has been read.
 - A request changes only its caller's digests and working copies, and a job only those of the
-  researcher whom it acts for.
-- What you find under a name, and how you're refused, don't depend on anyone else's digests. That
-  covers the lookup behind showing, downloading and deleting. That the routes use it, and an upload's
-  reply, are only tested.
-- Your list has only your own digests. Which of them are on a page, and its `next`, are only tested.
+  researcher whom it names.
+- Looking up a digest by name gives you the same answer, whatever digests anyone else has.
+- Your list has only your own digests.
+
+These are only tested: that showing, downloading and deleting use that lookup, that an upload's reply
+gives nothing away, and which of your digests are on each page of your list.
 
 ## What's checked at run time
 - A researcher has at most 10,000 digests.
