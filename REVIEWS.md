@@ -23,8 +23,8 @@ These were all seen, and aren't counted as bugs.
    `>a Serum albumin, Homo`, `sapiens`, `LVNELTEFAK`, the upload gets 201 and LVNELTEFAK's match is
    missed. So it is with a PIR file whose header is in lower case (`>p1;a`), a gap that README.md
    names.
-2. **NumPy's default format can still get 400.** `savetxt` writes 500.123456789 as
-   `5.001234567890000449e+02`, which has 16 decimals, as most masses under 1,000 will. That's the
+2. **NumPy's default format can still get 400.** `savetxt` uses `%.18e`, which writes 842.5094 as
+   `8.425094000000000278e+02`. That has 16 decimals, as most masses under 1,000 will. It's the
    ticket's rule, but such a list still has to be rounded by hand.
 3. **Two slow searches hold up every other lab.** A one-peptide digest waited 20 seconds behind two
    uploads of 1.5 MB, and README.md's slowest takes up to 18 minutes. The wait also shows that other
