@@ -146,7 +146,7 @@ modifications.
 **The emails**
 - Splitting results into parts loses no byte, repeats none, and cuts no line. Only a part of one row
   can be larger than the size that it's split to.
-- A digest isn't shown as `sent` until the relay has accepted as many emails as it has parts.
+- A digest isn't marked `sent` until the relay has accepted as many emails as it has parts.
 - A digest's emails are addressed to its researcher, and to nobody else.
 
 These are only tested: what's in each email, that it's sent in the end, that the job queue passes on
