@@ -63,3 +63,68 @@ All but the last were through the built server.
 
 Not tried: the slowest upload, disk faults, and anything that takes days, such as erasure or giving up
 on an email.
+
+## 2027-01-07, of 16dfb09
+A second review of the same code, which looked where the first didn't. One small bug, in giving up on
+an email. No wrong match, lost file or leak was found. The bug and the questions above still stand.
+
+### Bug: after days of downtime, an email that had failed once gets only one more try
+The relay is down for ten seconds, and then the server is off for four days. When it comes back, the
+relay takes 30 seconds longer. With the imports of src/mailing.tests, this test fails:
+
+    test "an email outlasts downtime and then a short outage" with scenarios {
+      with_server(() => {
+        ann = sign_up("ann")
+        set_peer("smtp", :down)
+        expect submit(ann, "gel").status() == 201
+        _ = finished(ann, "gel")
+        wait(10s)
+        kill()
+        wait(day * 4)
+        start([])
+        wait(30s)
+        set_peer("smtp", :ok)
+        expect delivered(ann, "gel") == "sent"
+      })
+    }
+
+- **The right answer** is `sent`. NOTES.md says that an email is tried for three days unless the relay
+  refuses it, and that I'm emailed even if the server restarts. README.md says that it's emailed despite
+  days of downtime. This one was tried for under a minute, and never refused.
+- **The program** marked it `undeliverable` at its first try after the restart. So did the built server,
+  with its date moved on four days, after two tries in all that each got `451 4.3.0 try again later`.
+  The researcher gets no email, though the results can still be downloaded. It stays `pending` if the
+  server was off for two days, or if no try had failed before it stopped.
+
+### For the owner to decide
+1. **With 512 MB of memory, an accepted digest can wait for ever.** README.md says that the largest takes
+   about 450 MB. With `STET_MEMORY=512M`, 48,000 copies of the protein `MRLVNELTEFAK`, named `protein`,
+   and 17 of the mass `1162.62` got 201, at 0 missed cleavages and 10 ppm. Its results are 57 MB. It ran
+   out of memory 8 times in 4 minutes, and was still `waiting` after a restart. Only the log says why.
+   The lab's next digest was done meanwhile. With `600M` it finished, as results of 54 MB did with
+   `512M`. NOTES.md says that the server's own trouble is retried, so it isn't counted as a bug, but
+   README.md could give the limit that a server needs.
+
+### What was tried
+On a simulated clock and disk:
+- Erasure within a day of deleting a digest or an account, with a kill, a power loss or a shutdown every
+  three hours. Neither the sequence nor the digest's name was left.
+- Five kinds of relay outage that lasted five days, and kills or a full disk around an email's last try.
+  No email was left `pending`.
+- Syncs that fail from each of 17 points on, and then a power loss. The results were whole and emailed.
+
+Through the built server, with a TLS relay on the loopback address:
+- Upgrades from real builds of 44114b9, 6edbd61 and dcf06ae, with digests waiting and one partly emailed.
+  All were emailed, and what was then deleted was gone from the disk a day later. Going back to the
+  first two is refused at startup once a digest has a modification.
+- Results just under and just over 60 MB, and 57 MB in one email and in 1,919. Headers of 50 MB made of
+  control bytes or invalid UTF-8. Masses of 1,000,000 daltons at 100,000 ppm.
+- 10,020 uploads from one researcher, eight at a time. Exactly 10,000 were accepted, listed and emailed.
+- A results file that's cut short, changed or missing, which gives 503 or a broken download, and never
+  wrong rows. Also deleting a digest during its download, a linked data folder, and a second server.
+- Limits that are lowered under saved digests, stalled uploads, a relay's lost reply, `SMTP_LOGIN`,
+  idempotency keys, and resuming the download of a digest that has been replaced.
+- 23 odd addresses, most of them Unicode. Results always went where the sign-up code had.
+- The slowest upload, slow/most_forms.stet, which passed in under 10 minutes.
+
+Not tried: restoring a backup, a relay on port 465, and a real disk that's full.
