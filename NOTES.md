@@ -1,10 +1,7 @@
 # Notes
 
 ## Open questions about the spec
-- Is a match decided on my mass as it's written, or on `observed_uda`? For now it's the mass as it's
-  written, since rule 4 and SPEC.md allow no rounding there. So at 0 ppm, `1162.6233891` doesn't match
-  a peptide of 1162.623389. And at the very edge of the tolerance, only one of two masses with the same
-  `observed_uda` may match, and a row's errors may be over the tolerance by up to half a microdalton.
+None.
 
 ## Rules that must always hold
 1. My protein is cut after every K or R that isn't followed by P, and nowhere else. With no missed
@@ -25,14 +22,20 @@
 11. A list whose masses have at most six decimals gives exactly the results that it gave before more
     were allowed.
 12. Every mass keeps its own number and its own rows, even if two round to the same microdalton.
+13. No field of my upload is ignored: it's used, or the upload is refused.
+14. Unless the relay refuses my email, it's tried for about three days of the server's running before
+    it's given up.
+15. Every one of my masses is searched exactly as I wrote it, with the settings that I chose.
 
 ## Other rules
 The owner has decided these:
 - The tolerance is a share of a form's expected mass, and not of the observed one. A difference of
   exactly the tolerance is a match.
 - Masses are monoisotopic, and either neutral or MH+. A researcher has to convert any other ion's.
-- A mass is from 0.000001 to 1,000,000 daltons as it's written, with up to 15 decimals once any
-  exponent is applied. Zeros past the fifteenth are ignored, and any other digit there is refused.
+- A mass is from 0.000001 to 1,000,000 daltons as it's written, with up to 18 decimals once any
+  exponent is applied. Zeros past the eighteenth are ignored, and any other digit there is refused.
+- A match is decided on my mass as it's written, and not on `observed_uda`. So at 0 ppm,
+  `1162.6233891` doesn't match a peptide of 1162.623389.
 - `observed_uda` is my mass rounded to the nearest microdalton, and a half goes to the even one. Both
   errors are worked out from it. One form's rows are in order of it, and then of `observation_number`.
 - A modification's letter stands only for itself, even I, J and L. Modifications never change where
@@ -45,7 +48,14 @@ The owner has decided these:
   searched.
 - A lab is the domain of a researcher's email address, whatever its case and its Unicode or xn--
   form. Each subdomain is a lab of its own, and there's no list of labs. So everyone at gmail.com
-  shares one lab's turns.
+  shares one lab's turns. A domain in full-width letters is another lab.
+- Two slow searches can hold up other labs until one ends, and there are no turns within a lab.
+- Uploads that arrive together each take memory of their own.
+- A digest that the server hasn't the memory for waits until the limit is raised.
+- A header is one line. If it's wrapped, any further line of letters and spaces is read as residues.
+- Only an upper-case header is PIR's.
+- A relay's refusal that may be the server's fault, such as `554 5.7.1`, is retried. An undeliverable
+  email is never sent again.
 - Results that don't fit in an email are split over several. Past the limit on their total size the
   digest fails, and they're never shortened. A search of 20,000 proteins can reach it with 10,000
   masses, at 2 missed cleavages and 10 ppm.

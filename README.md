@@ -70,6 +70,8 @@ daltons, as in `STY+79.966331` or `Q-17.026549`. The shift is from -50 to +5000,
 to 6 decimals. B, X and Z are refused, and so is a letter that appears twice in the two lists. A mass
 can't show which residue is modified, so a peptide has one form for each allowed combination of counts.
 
+A FASTA header is one line. If it's wrapped, any further line of letters and spaces is read as residues.
+
 Two older forms of sequence file get a 400, with the line at fault:
 - A PIR file has to be converted to FASTA. A header is PIR's if its name begins with `P1;`, `F1;`,
   `DL;`, `DC;`, `RL;`, `RC;`, `N1;`, `N3;` or `XX;`, in upper case.
@@ -101,8 +103,8 @@ that the server was upgraded while it waited, and now refuses one of its files. 
 
 A search of 20,000 proteins takes about a second. The slowest upload that we could devise takes 30 to
 60 without modifications, and 7 to 18 minutes with them, depending on the machine. The largest takes
-about 450 MB of memory, and holds up other writes for about a second. The gate doesn't run the slowest,
-but this does:
+about 450 MB of memory, and holds up other writes for about a second. Uploads that arrive together each
+take memory of their own. The gate doesn't run the slowest, but this does:
 
     stet build -o tmp/main && stet build slow/most_forms.stet -o tmp/most_forms
     export PROGRAM=$PWD/tmp/main PORT=8090 URL=http://127.0.0.1:8090
