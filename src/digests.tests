@@ -193,6 +193,38 @@ test "a field that the search would ignore is refused, and named" with scenarios
   })
 }
 
+test "a file that's also sent as text is refused, whichever comes first" with scenarios {
+  with_server(() => {
+    (ann, form) = (sign_up("ann"), scenes.one_protein("LVNELTEFAK", "500"))
+    for (field, filled) in [("masses", "1162.62"), ("sequences", ">b\nGGK")] {
+      for text in [filled, ""] {
+        for at in [0, form.parts().size] {
+          var parts = form.parts()
+          parts.insert(at, :field(field, text))
+          expect refused_field(put_parts(ann, "gel", parts)) == field
+          expect ann.get("/digests/gel").status() == 404
+        }
+      }
+    }
+  })
+}
+
+test "an upload that's sent again with more masses as text isn't taken for a repeat"
+    with scenarios {
+  with_server(() => {
+    (ann, form) = (sign_up("ann"), scenes.one_protein("LVNELTEFAK", "500"))
+    expect submit(ann, "gel", form).status() == 201
+    expect delivered(ann, "gel") == "sent"
+    shown = ann.get("/digests/gel").body
+
+    with_text = Form { ..form, more: [("masses", "1162.62")] }
+    expect refused_field(submit(ann, "gel", with_text)) == "masses"
+    expect ann.get("/digests/gel").body == shown
+    expect ann.get("/digests/gel/masses").body == "500"
+    expect submit(ann, "gel", form).status() == 200
+  })
+}
+
 test "a name may have 80 characters, of every kind that's allowed" with scenarios {
   with_server(() => {
     (ann, name) = (sign_up("ann"), "Az09-_.".pad_end(80, 'n'))
