@@ -87,7 +87,7 @@ And these were chosen where the spec is silent:
 - A list of modifications that has only spaces is empty. One with nothing before or after a comma is
   refused.
 - A setting that's sent as a file is refused. An unknown field is named before any other mistake in
-  the form's fields.
+  the form's fields. A file input that was left empty, with no file name and no bytes, wasn't sent.
 - A form is listed once for each place that its peptide occurs and each observation that it matches,
   even if two observations are equal. Forms are in order of protein, position, and each variable
   modification's count in turn.

@@ -65,10 +65,12 @@ peptide once, whatever its forms, and its `matches` counts rows.
 | `variable_modifications` | Up to 4, or none. Each may be on any number of the residues that it names |
 | `max_variable_modifications` | 0 to 3 variable shifts on one peptide, in all. If it's left out or empty, 2 |
 
-Any other field gets a 400. A modification is upper-case residue letters, a sign and a shift in
-daltons, as in `STY+79.966331` or `Q-17.026549`. The shift is from -50 to +5000, isn't 0, and has up
-to 6 decimals. B, X and Z are refused, and so is a letter that appears twice in the two lists. A mass
-can't show which residue is modified, so a peptide has one form for each allowed combination of counts.
+Any other field gets a 400. So does one that's sent twice, even as a file and as empty text.
+
+A modification is upper-case residue letters, a sign and a shift in daltons, as in `STY+79.966331` or
+`Q-17.026549`. The shift is from -50 to +5000, isn't 0, and has up to 6 decimals. B, X and Z are
+refused, and so is a letter that appears twice in the two lists. A mass can't show which residue is
+modified, so a peptide has one form for each allowed combination of counts.
 
 A FASTA header is one line. If it's wrapped, any further line of letters and spaces is read as residues.
 
@@ -175,6 +177,7 @@ Besides what's named above:
 - The table of masses, against the residues' chemical formulas.
 - The whole CSV and the counts, against a slow model that tries every substring, on proteins of up
   to 3,000 residues, and with modifications on short ones.
+- That a form is refused, or else each of its fields makes a difference to the search.
 - That a mass with up to six decimals is read as it was before more were allowed.
 - That an accepted digest is emailed whole, despite crashes, power losses, disk faults, lost calls
   and days of downtime, and is shown as undeliverable if the relay refuses one of its parts.

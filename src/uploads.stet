@@ -114,6 +114,10 @@ fn parse_shift_limit(text: Str) -> ShiftLimit? { ShiftLimit.of(try text.to_int()
 
 fn file_in(form: multipart.Form, field: Str) -> [u8] {
   file = form.file(field) else fail error.with_field(error.bad_request("has to be a file"), field)
+  if form.fields.get(field) is not none {
+    fail error.with_field(error.bad_request("can't be both a file and text"), field)
+  }
+
   file.content
 }
 
