@@ -324,6 +324,51 @@ test "an email that's waiting is still sent after the server has been down for d
   })
 }
 
+// The relay has been down for ten seconds when the server is killed, and still is when it starts.
+fn restart_after_four_days() {
+  wait(10s)
+  kill()
+  wait(day * 4)
+  start([])
+}
+
+test "days when the server is off don't count toward an email's three" with scenarios {
+  set_time_limit(2m)
+  (outage, expected) = each((30s, "sent"), (48h, "sent"), (day * 4, "undeliverable"))
+  with_server(() => {
+    ann = sign_up("ann")
+    since = checkpoint()
+    set_peer("smtp", :down)
+    expect submit(ann, "gel").status() == 201
+    _ = finished(ann, "gel")
+    restart_after_four_days()
+    wait(outage)
+    set_peer("smtp", :ok)
+    expect delivered(ann, "gel") == expected
+
+    results = search.plain_header + albumin_row
+    mailed = since.outgoing_calls("MAIL").map(email => attachment(email, "gel.csv"))
+    if expected == "sent" { expect mailed == [results] } else { expect mailed.is_empty() }
+    expect ann.get("/digests/gel/matches").body == results
+  })
+}
+
+test "days when the server is off don't count against a later part" with scenarios {
+  set_time_limit(2m)
+  outage = each(30s, 48h)
+  with_settings([small_emails], () => {
+    ann = sign_up("ann")
+    since = checkpoint()
+    mail_some_parts(ann, 1)
+    set_peer("smtp", :down)
+    restart_after_four_days()
+    wait(outage)
+    set_peer("smtp", :ok)
+    expect delivered(ann, "gel") == "sent"
+    expect files_mailed(since) == three_parts
+  })
+}
+
 test "digests from before there were modifications are emailed as they would have been"
     with scenarios {
   with_releases([], () => {
