@@ -1,9 +1,11 @@
 // A stand-in for an earlier release, which leaves digests for this one to find. It accepts any
 // files, as a release might have done before they were refused.
+import error
 import multipart
 import settings
 import server/attachments
 import server/http { Response, SignedIn }
+import server/jobs
 import server/members
 import server/private_rows { Private }
 import server/rules
@@ -66,6 +68,18 @@ fn create(caller: SignedIn<Text>, name: Str, form: multipart.Form) -> Response {
   )
 }
 
+data Emails {}
+
+Emails is jobs.Queue {
+  name = "emails"
+  Value = access.Ticket
+}
+
+// Its relay is down, and its queue gives up three days after an email's first failure.
+fn fail_emails() {
+  Emails {}.run_calls(database, :one_peer, _ => fail error.unavailable("the relay is down"))
+}
+
 fn serve() {
   options = saved_state.Options { members: accounts.options }
   with saved_state.Store = saved_state_disk.open(database, options),
@@ -78,7 +92,10 @@ fn serve() {
       http.coded_errors,
       router => {
         router.write("PUT /digests/:name", create)
-        if release() == "searching" { digesting.add_workers(edit router) }
+        if release() == "searching" {
+          digesting.add_workers(edit router)
+          router.background(fail_emails)
+        }
       },
       store: database.upkeep(),
     )

@@ -1,7 +1,7 @@
 import tasks
 import server/scenarios {
   Checkpoint, OutgoingCall, TestClient, becomes_true, checkpoint, consistently, day, kill,
-  power_loss, send_sigterm, set_disk_fault, set_peer, start, wait,
+  move_clock, power_loss, send_sigterm, set_disk_fault, set_peer, start, wait,
 }
 import ./earlier_release { with_releases }
 import ./scenes {
@@ -366,6 +366,86 @@ test "days when the server is off don't count against a later part" with scenari
     set_peer("smtp", :ok)
     expect delivered(ann, "gel") == "sent"
     expect files_mailed(since) == three_parts
+  })
+}
+
+type Email = only_part | later_part | failure | from_earlier_release
+
+// Leaves this email of the digest gel pending, after a few tries at a relay that answers like this.
+fn fail_to_mail(client: TestClient, email: Email, trouble: scenarios.PeerResponse) {
+  if email is :later_part { mail_some_parts(client, 1) }
+  set_peer("smtp", trouble, optional: true)
+  match email {
+    :later_part => {}
+    :only_part => expect submit(client, "gel").status() == 201
+    :failure => {
+      expect submit(client, "gel", Form { masses: "1162.62\n".repeat(2_000) }).status() == 201
+      expect finished(client, "gel").text_at("status") == "failed"
+    }
+    :from_earlier_release => {
+      start(["RELEASE=searching"])
+      expect submit(client, "gel").status() == 201
+    }
+  }
+
+  wait(10s)
+}
+
+type Stop = killed | lost_power | shut_down
+type Hours = Int where 0 <= it <= 100
+data Restart { stop: Stop, hours_off: Hours, hours_running: Hours }
+type Restarts = List<Restart> where 1 <= it.size <= 3
+
+test "however the server stops and starts, any email is tried for three days of its running" (
+  email: Email,
+  is_put_off: Bool,
+  restarts: Restarts,
+) with scenarios {
+  set_time_limit(10m)
+  with_releases([small_emails, "MAX_RESULTS_BYTES=100000"], () => {
+    ann = sign_up("ann")
+    fail_to_mail(ann, email, if is_put_off { :status(451) } else { :down })
+
+    var hours_tried = 0
+    for restart in restarts {
+      match restart.stop {
+        :killed => kill()
+        :lost_power => power_loss()
+        :shut_down => send_sigterm()
+      }
+
+      wait(1h * restart.hours_off, jumps: 1)
+      start(["RELEASE=this"])
+      wait(1h * restart.hours_running + 5s, jumps: 10)
+      hours_tried += restart.hours_running
+      if ann.get("/digests/gel").text_at("email") == "undeliverable" {
+        expect hours_tried >= 72
+        return
+      }
+
+      expect restart.hours_running < 96
+    }
+
+    set_peer("smtp", :ok)
+    wait(1h, jumps: 10)
+    expect delivered(ann, "gel") == "sent"
+  })
+}
+
+test "an email's three days aren't used up by another's, or by a change of date" with scenarios {
+  set_time_limit(2m)
+  with_server(() => {
+    ann = sign_up("ann")
+    set_peer("smtp", :down)
+    for name in ["first", "second"] {
+      expect submit(ann, name).status() == 201
+      wait(48h)
+    }
+
+    move_clock(day * 4)
+    wait(30s)
+    set_peer("smtp", :ok)
+    expect delivered(ann, "first") == "undeliverable" and delivered(ann, "second") == "sent"
   })
 }
 
