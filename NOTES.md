@@ -99,7 +99,8 @@ And these were chosen where the spec is silent:
 - Every email goes to the researcher's address with its ASCII letters in lower case, since that's the
   spelling that their sign-up code confirmed.
 - A digest that fails, or that matches nothing, is emailed too.
-- An email is tried for three days, unless the relay refuses it. It's then undeliverable, any later
-  parts aren't sent, and the results can still be downloaded.
+- Each email's three days count from its first failure, and begin again at each restart. Once they're
+  over, or the relay refuses it, it's undeliverable, any later parts aren't sent, and the results can
+  still be downloaded.
 - An email can arrive twice after a crash. Both copies have the same Message-ID.
 - What a deleted digest held is erased from the server's disk within a day.

@@ -93,6 +93,9 @@ Two older forms of sequence file get a 400, with the line at fault:
 A failed digest's `failure` is `too_many_matches`, `over_quota` or `unreadable_upload`. The last means
 that the server was upgraded while it waited, and now refuses one of its files. The email says why.
 
+An email is `undeliverable` once the relay refuses it, or it has failed for three days while the server
+ran. Time when the server is off doesn't count, and a restart begins the three days again.
+
 | Setting | What it is | Default |
 |-|-|-|
 | `SMTP` | The relay's HOST:PORT, which has to offer TLS | required |
@@ -181,6 +184,8 @@ Besides what's named above:
 - That a mass with up to six decimals is read as it was before more were allowed.
 - That an accepted digest is emailed whole, despite crashes, power losses, disk faults, lost calls
   and days of downtime, and is shown as undeliverable if the relay refuses one of its parts.
+- That an email which the relay doesn't refuse is tried for three days of the server's running,
+  whatever its restarts, even if an earlier release queued it.
 - That a digest which waited through an upgrade is emailed, with the results or the refusal that the
   same upload would now get, and that no fault of the server's makes a good one `unreadable_upload`.
   The earlier release in these tests is a stand-in that accepts any files, and saves this release's

@@ -22,15 +22,33 @@ Emails is jobs.Queue {
   Value = Ticket
 }
 
+const give_up_after = 72h
+
+// When each pending email first failed, by its job's key. This isn't saved, so time when the server
+// is off never counts against an email, and a restart begins its three days again.
+type FirstFailures { by_key: Map<Text, MonotonicTime> = Map() }
+
+shared port Failing = FirstFailures { note, forget }
+
+// Returns when the email first failed, which may be `now`.
+fn FirstFailures.note(edit self, key: Str, now: MonotonicTime) -> MonotonicTime {
+  @by_key.get_or_insert(key, now)
+}
+
+fn FirstFailures.forget(edit self, key: Str) { _ = @by_key.swap_remove(key) }
+
 pub fn add_sender(edit router: http.Router<Text>) {
   database.background(edit router, operator => {
-    Emails {}.run(
-      database,
-      :one_peer,
-      attempt,
-      (state, tx, ticket, answer) => record(edit state, edit tx, ticket, operator, answer),
-      jobs.Options { try_timeout: mail.try_timeout },
-    )
+    with Failing = FirstFailures {} {
+      Emails {}.run(
+        database,
+        :one_peer,
+        attempt,
+        (state, tx, ticket, answer) => record(edit state, edit tx, ticket, operator, answer),
+        // The queue would give up by the date, so `attempt` decides instead.
+        jobs.Options { give_up: :not_ever, try_timeout: mail.try_timeout },
+      )
+    }
   })
 }
 
@@ -41,14 +59,19 @@ pub fn queue_email(edit tx: Tx, ticket: Ticket) {
 
 type Answer = accepted | undeliverable | no_longer_wanted
 
-// A failure is tried again, until the relay refuses the email or the queue is about to give up.
+// A failure is tried again, until the relay refuses the email or its time has run out.
 fn attempt(job: jobs.Job<Ticket>) -> Answer {
   claim if succeeds and result is :accepted { send_next(ticket: job.value) returned :accepted }
 
-  send_next(job.value, job.idempotency_key) catch e {
-    if not job.is_last_try { fail e }
+  answer = send_next(job.value, job.idempotency_key) catch e {
+    now = Clock.monotonic()
+    first_failed_at = Failing.note(job.idempotency_key, now)
+    if now - first_failed_at < give_up_after { fail e }
     undeliverable(e)
   }
+
+  Failing.forget(job.idempotency_key)
+  answer
 }
 
 fn undeliverable(reason: error.Error) -> Answer {

@@ -353,13 +353,20 @@ test "days when the server is off don't count toward an email's three" with scen
   })
 }
 
+// Returns once the relay has confirmed the first part, and has put off the second.
+fn mail_only_first_part(client: TestClient) {
+  mail_some_parts(client, 1)
+  set_peer("smtp", :status(451))
+  wait(10s)
+}
+
 test "days when the server is off don't count against a later part" with scenarios {
   set_time_limit(2m)
   outage = each(30s, 48h)
   with_settings([small_emails], () => {
     ann = sign_up("ann")
     since = checkpoint()
-    mail_some_parts(ann, 1)
+    mail_only_first_part(ann)
     set_peer("smtp", :down)
     restart_after_four_days()
     wait(outage)
@@ -373,7 +380,7 @@ type Email = only_part | later_part | failure | from_earlier_release
 
 // Leaves this email of the digest gel pending, after a few tries at a relay that answers like this.
 fn fail_to_mail(client: TestClient, email: Email, trouble: scenarios.PeerResponse) {
-  if email is :later_part { mail_some_parts(client, 1) }
+  if email is :later_part { mail_only_first_part(client) }
   set_peer("smtp", trouble, optional: true)
   match email {
     :later_part => {}
