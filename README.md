@@ -57,7 +57,7 @@ peptide once, whatever its forms, and its `matches` counts rows.
 | Field | What it takes |
 |-|-|
 | `sequences` | A FASTA file. A protein has up to 100,000 residues, and the whole form up to 50 MB |
-| `masses` | A file of up to 100,000 monoisotopic masses, one on each line. Each is from 0.000001 to 1,000,000 daltons, with up to 15 decimals once any exponent is applied. Zeros past those are ignored |
+| `masses` | A file of up to 100,000 monoisotopic masses, one on each line. Each is from 0.000001 to 1,000,000 daltons, with up to 18 decimals once any exponent is applied. Zeros past those are ignored |
 | `missed_cleavages` | 0 to 9 |
 | `tolerance_ppm` | 0 to 100,000, with up to 3 decimals |
 | `ion` | `neutral` or `MH+`. If it's left out or empty, `neutral` |

@@ -1,21 +1,21 @@
 // Reads a list of observed masses, which has one on each line, in daltons.
 import decimal
 import error
-import ./observed { Femtodaltons }
+import ./observed { Attodaltons }
 import ./text_file { lines_of }
 
 pub const max_masses = 100_000
-const max_decimals = 15
+const max_decimals = 18
 
 // These are 0.000001 and 1,000,000 daltons.
-const lightest: Femtodaltons = 1_000_000_000
-const heaviest: Femtodaltons = 1_000_000_000_000_000_000_000
+const lightest: Attodaltons = 1_000_000_000_000
+const heaviest: Attodaltons = 1_000_000_000_000_000_000_000_000
 const max_whole_digits = 7
 
 // A shift is saved as one of these, whose `units` are microdaltons.
 pub type Daltons = Decimal(6)
 
-type Reading = mass(Femtodaltons) | malformed | out_of_range
+type Reading = mass(Attodaltons) | malformed | out_of_range
 
 // What each line that isn't blank or a comment reads as.
 spec fn masses_in(lines: [[u8]]) -> [Reading?] {
@@ -25,7 +25,7 @@ spec fn masses_in(lines: [[u8]]) -> [Reading?] {
   earlier + [if line.size > Size.max_items() { none } else { read_mass(line) }]
 }
 
-// A mass can have 22 digits, which is too many for a Decimal.
+// A mass can have 25 digits, which is too many for a Decimal.
 fn read_mass(line: [u8]) -> Reading {
   text = line.utf8() else return :malformed
   written = decimal.split(text) else return :malformed
@@ -33,8 +33,8 @@ fn read_mass(line: [u8]) -> Reading {
   if has_long_exponent(line) or scale < -max_decimals { return :malformed }
   if written.is_negative or digits.size + scale > max_whole_digits { return :out_of_range }
 
-  var mass: Femtodaltons = 0
-  for digit in digits.bytes { mass = mass * 10 + Femtodaltons(digit - '0') }
+  var mass: Attodaltons = 0
+  for digit in digits.bytes { mass = mass * 10 + Attodaltons(digit - '0') }
   for _ in 0..scale + max_decimals { mass *= 10 }
   if lightest <= mass <= heaviest { :mass(mass) } else { :out_of_range }
 }
@@ -48,17 +48,19 @@ fn has_long_exponent(number: [u8]) -> Bool {
 }
 
 // Fails with a 400 at the first line that's wrong.
-pub fn read(file: [u8]) -> List<Femtodaltons> {
+pub fn read(file: [u8]) -> List<Attodaltons> {
   // No mass is dropped, repeated or moved.
   claim if succeeds {
     result.map(mass => some(Reading.mass(mass))) == masses_in(lines_of(file))
   }
 
   claim if succeeds {
-    every mass in result { 1_000_000_000 <= mass <= 1_000_000_000_000_000_000_000 }
+    every mass in result {
+      1_000_000_000_000 <= mass <= 1_000_000_000_000_000_000_000_000
+    }
   }
 
-  var masses = List<Femtodaltons>(), line_number = 0
+  var masses = List<Attodaltons>(), line_number = 0
   for untrimmed in text_file.lines(file) {
     invariant 0 <= line_number <= lines_of(file).size
       and _rest.remaining() == lines_of(file)[line_number..]

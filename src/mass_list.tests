@@ -5,7 +5,7 @@ fn refusal(file: Str) -> Text {
   "it was read"
 }
 
-fn whole(microdaltons: [Int]) -> List<Femtodaltons> { microdaltons.map(observed.from_microdaltons) }
+fn whole(microdaltons: [Int]) -> List<Attodaltons> { microdaltons.map(observed.from_microdaltons) }
 
 test "daltons are read exactly" {
   expect read("799.359964\n0.000001\n1000000\n57.1")
@@ -17,21 +17,21 @@ test "a comment ends at a lone CR" {
   expect read("# spot 1\r1\r2\r" + "# spot 2\n3\n") == whole([1_000_000, 2_000_000, 3_000_000])
 }
 
-test "a mass has up to 15 decimals once its exponent is applied, and then any zeros" {
+test "a mass has up to 18 decimals once its exponent is applied, and then any zeros" {
   line = each(
-    "1162.623388500000001",
-    "+001162.623388500000001{"0".repeat(2_000)}",
-    "1.162623388500000001e3",
-    "1162623388500000001E-015",
-    ".{"0".repeat(995)}1162623388500000001e+999",
+    "1162.623388500000000001",
+    "+001162.623388500000000001{"0".repeat(2_000)}",
+    "1.162623388500000000001e3",
+    "1162623388500000000001E-018",
+    ".{"0".repeat(995)}1162623388500000000001e+999",
   )
-  expect read(line) == [1_162_623_388_500_000_001]
+  expect read(line) == [1_162_623_388_500_000_000_001]
 }
 
 test "a line that isn't a mass is refused, and never rounded" {
   line = each(
-    "1.0000000000000001",
-    "1.000000000000001e-1",
+    "1.0000000000000000001",
+    "1.000000000000000001e-1",
     "1.{"0".repeat(2_000)}1",
     "1e-999",
     "1e0003",
@@ -42,7 +42,7 @@ test "a line that isn't a mass is refused, and never rounded" {
     ".",
     "1e",
   )
-  expect refusal("1\n{line}") == "line 2: it isn't one number with at most 15 decimals"
+  expect refusal("1\n{line}") == "line 2: it isn't one number with at most 18 decimals"
 }
 
 test "a mass has to be in range as it's written" {
@@ -51,6 +51,8 @@ test "a mass has to be in range as it's written" {
     "-1",
     "0e999",
     "0.000000999999999",
+    "0.000000999999999999",
+    "1000000.000000000000000001",
     "1000000.000000000000001",
     "1000000.000001",
     "99999999999999999999",
@@ -60,10 +62,18 @@ test "a mass has to be in range as it's written" {
   expect refusal(line) == "line 1: a mass has to be from 0.000001 to 1000000 daltons"
 }
 
-type InRange = i128 where 1_000_000_000 <= it <= 1_000_000_000_000_000_000_000
+type InRange = i128 where 1_000_000_000_000 <= it <= 1_000_000_000_000_000_000_000_000
 
 test "every mass that's in range reads back" (mass: InRange) {
-  expect read(decimal.text(mass, 15)) == [Femtodaltons(mass)]
+  expect read(decimal.text(mass, 18)) == [Attodaltons(mass)]
+}
+
+// NumPy's default format is %.18e, which has 19 digits.
+type Digits = i128 where 1_000_000_000_000_000_000 <= it < 10_000_000_000_000_000_000
+
+test "any mass of a dalton or more is read exactly as NumPy writes it" (digits: Digits) {
+  exponent = each(0..=5)
+  expect read("{decimal.text(digits, 18)}e+0{exponent}") == [Attodaltons(digits * 10.pow(exponent))]
 }
 
 // Earlier releases read a mass with `Daltons.read`.
@@ -78,7 +88,7 @@ test "a line that earlier releases took is the same mass, and the only new ones 
         if Daltons.read(line) is some(was) and 0 < was <= 1_000_000 {
           expect now == :mass(observed.from_microdaltons(was.units))
         } else if now is :mass(mass) {
-          expect i128(mass) % 1_000_000_000 != 0
+          expect i128(mass) % 1_000_000_000_000 != 0
         }
       }
     }

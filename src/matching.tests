@@ -3,13 +3,13 @@ fn matches(masses: [Int], mass: Int, tolerance: Tolerance) -> List<Int> {
   exact_matches(masses.map(observed.from_microdaltons), mass, tolerance)
 }
 
-fn exact_matches(masses: [Femtodaltons], mass: Int, tolerance: Tolerance) -> List<Int> {
+fn exact_matches(masses: [Attodaltons], mass: Int, tolerance: Tolerance) -> List<Int> {
   in_row_order(Observations(masses).matching(mass, tolerance)).map(it => it.number)
 }
 
-// Returns masses that are these many femtodaltons from a kilodalton.
-fn near_kilodalton(differences: [Int]) -> List<Femtodaltons> {
-  differences.map(difference => observed.from_microdaltons(kilodalton) + Femtodaltons(difference))
+// Returns masses that are these many attodaltons from a kilodalton.
+fn near_kilodalton(differences: [Int]) -> List<Attodaltons> {
+  differences.map(difference => observed.from_microdaltons(kilodalton) + Attodaltons(difference))
 }
 
 const kilodalton = 1_000_000_000
@@ -29,17 +29,17 @@ test "the tolerance isn't rounded up to a whole microdalton" {
 test "a mass isn't rounded into the tolerance, or out of it" {
   expect exact_matches(near_kilodalton([1, 0, -1]), kilodalton, 0) == [2]
 
-  // These round to 10,000 microdaltons from it, but are a femtodalton further.
-  edge = 10_000_000_000_000
+  // These round to 10,000 microdaltons from it, but are an attodalton further.
+  edge = 10_000_000_000_000_000
   expect exact_matches(near_kilodalton([edge + 1, -edge - 1]), kilodalton, 10).is_empty()
 
   // The first is exactly 10 ppm over this mass, and rounds to more.
-  (mass, over) = (kilodalton - 1, edge - 1_000_000_000 - 10_000)
+  (mass, over) = (kilodalton - 1, edge - 1_000_000_000_000 - 10_000_000)
   expect exact_matches(near_kilodalton([over, over + 1]), mass, 10) == [1]
 }
 
 test "masses that round to the same microdalton all match, in order of their numbers" {
-  masses = near_kilodalton([600_000_000, 400_000_000, 0, -400_000_000, -600_000_000])
+  masses = near_kilodalton([6, 4, 0, -4, -6].map(tenths => tenths * 100_000_000_000))
   expect exact_matches(masses, kilodalton, 1) == [5, 2, 3, 4, 1]
 }
 

@@ -1,11 +1,11 @@
 import server/scenarios { TestClient }
 import ./scenes { Form, finished, one_protein, sign_up, submit, with_server }
 
-fn rounded(femtodaltons: i128) -> Int { Femtodaltons(femtodaltons).rounded() }
+fn rounded(attodaltons: i128) -> Int { Attodaltons(attodaltons).rounded() }
 
 test "a mass is rounded to the nearest microdalton, and a half to the even one" {
-  expect rounded(2_499_999_999) == 2 and rounded(2_500_000_000) == 2 and rounded(2_500_000_001) == 3
-  expect rounded(3_499_999_999) == 3 and rounded(3_500_000_000) == 4 and rounded(3_500_000_001) == 4
+  expect [-1, 0, 1].map(off => rounded(2_500_000_000_000 + off)) == [2, 2, 3]
+  expect [-1, 0, 1].map(off => rounded(3_500_000_000_000 + off)) == [3, 4, 4]
 }
 
 test "whole microdaltons are left as they are" (mass: Int) {
@@ -77,14 +77,34 @@ test "a match is decided on the mass as it's written" with scenarios {
   })
 }
 
+test "a list in NumPy's default format is searched" with scenarios {
+  masses = "1.163630699999999933e+03 8.425094000000000278e+02"
+  with_server(() => {
+    expect rows_for(sign_up("ann"), "gel", one_protein("VATVSLPR", masses, [("ion", "MH+")]))
+      == ["a,1,1,8,VATVSLPR,0,841502152,2,842509400,-28,-0.033,,842509428"]
+  })
+}
+
+test "the eighteenth decimal can decide a match, or how a mass is rounded" with scenarios {
+  with_server(() => {
+    ann = sign_up("ann")
+    masses = "1162.623389000000000001 1162.623388999999999999 1162.62338900000000000000"
+    expect rows_for(ann, "exact", Form { ..observing(masses), tolerance_ppm: "0" })
+      == ["{peptide},3,1162623389,0,0.000"]
+    expect rows_for(ann, "halves", observing("1162.623388500000000001 1162.6233885"))
+      == ["{peptide},2,1162623388,-1,-0.001", "{peptide},1,1162623389,0,0.000"]
+  })
+}
+
 test "a mass that's too long or out of range is refused, with its line and the limit"
     with scenarios {
   with_server(() => {
     ann = sign_up("ann")
     for (mass, limit) in [
-      ("1162.6233890000000001", "at most 15 decimals"),
+      ("1162.6233890000000000001", "at most 18 decimals"),
       ("0.0000009", "from 0.000001 to 1000000"),
       ("1000000.0000001", "from 0.000001 to 1000000"),
+      ("1000000.000000000000000001", "from 0.000001 to 1000000"),
     ] {
       reply = submit(ann, "gel", observing("500 {mass}"))
       expect reply.status() == 400 and reply.text_at("field") == "masses"
@@ -94,6 +114,7 @@ test "a mass that's too long or out of range is refused, with its line and the l
     reply = submit(ann, "gel", Form { more: [("fixed_modifications", "C+57.0214641")] })
     expect reply.status() == 400 and reply.text_at("field") == "fixed_modifications"
     expect ann.get("/digests").int_at("digests.size") == 0
-    expect rows_for(ann, "gel", observing("0.000001 999999.999999999999999")).is_empty()
+    extremes = Form { ..observing("0.000001 999999.999999999999999999"), tolerance_ppm: "100000" }
+    expect rows_for(ann, "gel", extremes).is_empty()
   })
 }

@@ -5,7 +5,7 @@ import csv
 import ./fasta { Protein }
 import ./forms { Chemistry, Tally }
 import ./matching { Observation, Observations, Ppm, Tolerance }
-import ./observed { Femtodaltons }
+import ./observed { Attodaltons }
 import ./residues { Residue }
 import ./trypsin { Peptide }
 
@@ -45,14 +45,14 @@ type Query { settings: Settings, observations: Observations, tallies: List<Tally
     @tallies.has(tally) == forms.is_within_limit(@settings.chemistry, tally)
   }
 
-fn Query.new(masses: [Femtodaltons], settings: Settings) -> Query {
+fn Query.new(masses: [Attodaltons], settings: Settings) -> Query {
   Query { settings, observations: Observations(masses), tallies: settings.chemistry.tallies() }
 }
 
 // Returns all of the matches, or fails if they take more than `max_bytes`.
 pub fn run(
   fasta_file: [u8],
-  masses: [Femtodaltons],
+  masses: [Attodaltons],
   settings: Settings,
   max_bytes: Size,
 ) -> Results {

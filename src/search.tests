@@ -3,7 +3,7 @@ import ./modifications { Modification, Shift }
 
 const roomy = 1 << 30
 
-fn microdaltons(masses: [Int]) -> List<Femtodaltons> { masses.map(observed.from_microdaltons) }
+fn microdaltons(masses: [Int]) -> List<Attodaltons> { masses.map(observed.from_microdaltons) }
 
 fn rows_of(results: Results, settings: Settings = exact) -> List<Text> {
   rows = results.csv.strip_prefix(settings.header()) else panic("it starts with the header")
@@ -129,12 +129,12 @@ fn model_ppm(difference: Int, mass: Int) -> Text {
   "{sign}{units / 1_000}.{(units % 1_000).zero_pad(3)}"
 }
 
-const billion = 1_000_000_000  // femtodaltons in a microdalton
+const trillion = 1_000_000_000_000  // attodaltons in a microdalton
 
 // The nearest microdalton, with a half going to the even one.
 fn model_observed(mass: i128) -> Int {
-  up = Int((mass + billion / 2) / billion)
-  if mass % billion == billion / 2 and up % 2 == 1 { up - 1 } else { up }
+  up = Int((mass + trillion / 2) / trillion)
+  if mass % trillion == trillion / 2 and up % 2 == 1 { up - 1 } else { up }
 }
 
 fn model(proteins: [List<Letter>], masses: [i128], settings: Settings) -> (List<Text>, Counts) {
@@ -162,7 +162,7 @@ fn model(proteins: [List<Letter>], masses: [i128], settings: Settings) -> (List<
         place = "p,{index + 1},{start + 1},{end},{model_text(peptide)},{missed},{mass}"
         for (expected, more) in model_forms(peptide, settings.chemistry) {
           for (shown, number) in in_order {
-            (written, wanted) = (masses[number - 1], i128(expected) * billion)
+            (written, wanted) = (masses[number - 1], i128(expected) * trillion)
             if (written - wanted).abs() * 1_000_000_000 <= wanted * settings.tolerance.units {
               difference = shown - expected
               ppm = model_ppm(difference, expected)
@@ -178,15 +178,15 @@ fn model(proteins: [List<Letter>], masses: [i128], settings: Settings) -> (List<
   (rows, counts)
 }
 
-// The masses on each side of each edge of the tolerance, to the microdalton and to the femtodalton,
+// The masses on each side of each edge of the tolerance, to the microdalton and to the attodalton,
 // and the two that are half a microdalton from the form's.
 fn edge_masses(peptide: [Letter], settings: Settings) -> List<i128> {
   model_forms(peptide, settings.chemistry).flat_map(((mass, _)) => {
-    edge = i128(mass) * settings.tolerance.units
-    whole_edge = edge / billion * billion
-    [whole_edge + billion, whole_edge, edge + 1, edge, billion / 2].flat_map(distance => [
-      i128(mass) * billion + distance,
-      i128(mass) * billion - distance,
+    edge = i128(mass) * trillion * settings.tolerance.units / 1_000_000_000
+    whole_edge = edge / trillion * trillion
+    [whole_edge + trillion, whole_edge, edge + 1, edge, trillion / 2].flat_map(distance => [
+      i128(mass) * trillion + distance,
+      i128(mass) * trillion - distance,
     ])
   })
 }
@@ -194,7 +194,7 @@ fn edge_masses(peptide: [Letter], settings: Settings) -> List<i128> {
 // Returns the rows that both found.
 fn compare_with_model(proteins: [List<Letter>], masses: [i128], settings: Settings) -> List<Text> {
   file = proteins.map(protein => ">p\n{model_text(protein)}").join("\n")
-  results = run(file, masses.map(mass => Femtodaltons(mass)), settings, roomy)
+  results = run(file, masses.map(mass => Attodaltons(mass)), settings, roomy)
   (rows, counts) = model(proteins, masses, settings)
   expect rows_of(results, settings) == rows
   expect results.counts == counts

@@ -104,7 +104,7 @@ fn check_largest_results(api: web.Client) {
 // The most masses, heaviest first. All round to the mass of K, and none is exactly that.
 fn check_crowded_masses(api: web.Client) {
   var masses = ""
-  for i in reverse 1..=100_000 { masses.add("146.105528{i.zero_pad(9)}\n") }
+  for i in reverse 1..=100_000 { masses.add("146.105528{i.zero_pad(12)}\n") }
 
   submit(api, "ties", ">p\nK", masses)
   _ = await_log("Digest ties: 100,000 matches")
