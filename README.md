@@ -129,6 +129,8 @@ These are only tested: reading the form, reading the number on a line, that good
 which others are refused and in what words, and saving files and results and reading them back.
 
 **The search**
+- The search uses every mass that was read from your list, once each, unchanged and under its own
+  number, and every setting that's saved with your digest. The rules below hold for exactly those.
 - A protein's digest has every peptide that trypsin's rule and your limit allow, once each, and no
   others. Each has exactly as many missed cleavages as it says, and no more than the limit. With no
   missed cleavages, they join up to give the protein back.
@@ -141,10 +143,6 @@ which others are refused and in what words, and saving files and results and rea
   FASTA file, in order, and no other rows. Each has the right peptide, position, masses and `error_uda`.
 - `observed_uda` is the nearest microdalton, with a half going to the even one. A form's rows are in
   order of it and then of `observation_number`, and masses that round the same each keep their own.
-
-It's proved that the search is handed your digest's saved settings. But its first step, which sets up
-those settings and your masses for the rest, is only tested. So it isn't proved that the rules above
-are applied to all of your masses, or with the settings that you chose.
 
 These are only tested too: the CSV's header, the text of its `protein`, `error_ppm` and
 `modifications` cells, the counts, when results are too large, and that no letter is in two

@@ -62,7 +62,7 @@ spec fn proton(chemistry: Chemistry) -> Int {
   if chemistry.ion is :protonated { 1_007_276 } else { 0 }
 }
 
-spec fn comes_before(a: Tally, b: Tally) -> Bool {
+pub spec fn comes_before(a: Tally, b: Tally) -> Bool {
   (a[0], a[1], a[2], a[3]) < (b[0], b[1], b[2], b[3])
 }
 

@@ -45,7 +45,19 @@ type Query { settings: Settings, observations: Observations, tallies: List<Tally
     @tallies.has(tally) == forms.is_within_limit(@settings.chemistry, tally)
   }
 
+  // No form is searched twice, or out of order.
+  claim every i in 1..@tallies.size { forms.comes_before(@tallies[i - 1], @tallies[i]) }
+
 fn Query.new(masses: [Attodaltons], settings: Settings) -> Query {
+  // The claim of `run` is about this query, so these tie it to what the researcher asked for.
+  claim result.settings == settings
+
+  // It has every mass once, unchanged, and numbered by its place in the list.
+  claim is_permutation(
+    result.observations.by_mass,
+    range_list(0, masses.size).map(at => Observation { number: at + 1, mass: masses[at] }),
+  )
+
   Query { settings, observations: Observations(masses), tallies: settings.chemistry.tallies() }
 }
 
