@@ -11,9 +11,9 @@ import web
 data Joined is Json { token: Text }
 
 // Starts the server, and waits until it says that it's ready. Its emails go to server.log.
-pub fn start() -> exec.Child {
+pub fn start(memory: Setting? = none) -> exec.Child {
   program = settings.program("PROGRAM") else panic("PROGRAM isn't set")
-  options = exec.Start {
+  var options = exec.Start {
     output: :pipe,
     error: :file("server.log", :append),
     overrides: exec.any_environment(),
@@ -23,29 +23,31 @@ pub fn start() -> exec.Child {
     ],
   }
 
+  if memory is some(value) {
+    options.settings.push(exec.EnvVar { name: "STET_MEMORY", value })
+  }
+
   :started(server) = exec.start(program, options) else panic("the server didn't start")
   if Exec.stream(server, :output)?.next() is none { panic("the server didn't start") }
   server
 }
 
 // Waits until the log has this text, and returns what follows it.
-pub fn await_log(text: Str, limit: Duration = 5m) -> Text {
+pub fn await_log(text: Str, limit: Duration = 5m, from: Size = 0) -> Text {
   for _ in 0..limit.ms() / 100 {
-    if io.read_text("server.log").cut_text(text).1 is some(rest) { return rest }
+    if io.read_text("server.log")[from..].cut_text(text).1 is some(rest) { return rest }
     _ = tasks.sleep(100ms)
   }
 
   panic("the server never logged {text}")
 }
 
-pub fn sign_up(url: Url) -> web.Client {
+pub fn sign_up(url: Url, email: Str = "ann@example.com") -> web.Client {
   var api = web.Client { site: web.site(url) }
-  _ = api.post("/codes", :json(`{"email":"ann@example.com"}`))
-  code = await_log("Your code is: ").cut('"').0
-  form = json.object()
-    .put("email", "ann@example.com")
-    .put("password", "a long password")
-    .put("code", code)
+  logged = io.read_text("server.log").size
+  _ = api.post("/codes", :json(json.object().put("email", email).finish()))
+  code = await_log("Your code is: ", from: logged).cut('"').0
+  form = json.object().put("email", email).put("password", "a long password").put("code", code)
   api.auth = web.bearer_from_secret(api.post_json<Joined>("/join", form.finish()).token, url)
   api
 }
@@ -57,11 +59,12 @@ pub fn submit(
   masses: Str,
   tolerance_ppm: Str = "10",
   more: [(Str, Str)] = [],
+  missed_cleavages: Str = "9",
 ) {
   var parts: List<multipart.Part> = [
     :file("sequences", "proteins.fasta", "text/plain", sequences),
     :file("masses", "masses.txt", "text/plain", masses),
-    :field("missed_cleavages", "9"),
+    :field("missed_cleavages", missed_cleavages),
     :field("tolerance_ppm", tolerance_ppm),
   ]
 
