@@ -81,7 +81,7 @@ pub fn submit(
 // protein has one peptide that matches, and it matches the first `matching` of the masses.
 const proteins = 48_000
 
-fn submit_largest(api: web.Client, name: Str, matching: Int) {
+pub fn submit_largest(api: web.Client, name: Str, matching: Int) {
   sequences = ">protein\nMRLVNELTEFAK{"ACDEFGHILMNPQSTVWYAAAAAAR".repeat(40)}\n".repeat(proteins)
   var masses = "1162.62\n".repeat(matching - 1) + "1162.63\n"
   for i in matching..100_000 {
