@@ -104,16 +104,29 @@ ran. Time when the server is off doesn't count, and a restart begins the three d
 | `MAX_ATTACHMENT_BYTES` | Larger results are split over several emails. A single row that's larger, which takes a negative shift and a limit under about 103000, is sent whole | 7000000 |
 | `MAX_RESULTS_BYTES` | A digest with larger results fails. It can only be lowered | 60000000 |
 | `QUOTA_BYTES` | Each researcher's room for uploads and results | 1000000000 |
+| `STET_MEMORY` | The server's memory limit. See below for what it needs | the container's or the machine's |
 | `HOST`, `PORT`, `DATA` | Where it listens, and the folder for its data | 127.0.0.1, 8080, data |
 
 A search of 20,000 proteins takes about a second. The slowest upload that we could devise takes 30 to
-60 without modifications, and 7 to 18 minutes with them, depending on the machine. The largest takes
-about 450 MB of memory, and holds up other writes for about a second. Uploads that arrive together each
-take memory of their own. The gate doesn't run the slowest, but this does:
+60 without modifications, and 7 to 18 minutes with them, depending on the machine. The largest holds
+up other writes for about a second. The gate doesn't run the slowest, but this does:
 
     stet build -o tmp/main && stet build slow/most_forms.stet -o tmp/most_forms
     export PROGRAM=$PWD/tmp/main PORT=8090 URL=http://127.0.0.1:8090
     cd $(mktemp -d) && $OLDPWD/tmp/most_forms
+
+### Memory
+Set `STET_MEMORY=2G`. That's enough for two of the largest digests at once, each with an upload of
+50 MB and results of 60 MB. We measured such pairs: none ran out at `2G` or `1G`, and some did at `768M`.
+The process peaked at about 750 MB, but the limit has to be well over what it's seen to use. Uploads
+that arrive together each take memory of their own, so allow about 200 MB for each further large one.
+
+With too little, an upload may be refused, or its digest may be accepted and stay `waiting`. It's tried
+again until you restart the server with a higher limit, just as it waits out a full disk. Only the log
+says why, at each try:
+
+    task stopped: Memory (the process's limit is 400 MB, with 298 MB in use, …
+    jobs: try 5 of 22d77209… in digests failed, so it will be retried: it ran out of memory
 
 ## What's proved
 The proofs take Stet's libraries at their word, including the store, sign-in and the job queue.
@@ -192,5 +205,7 @@ Besides what's named above:
 - That deleting a digest stops its search, and that deleted digests leave the line and no others do.
 - That no route's reply tells anyone else that a digest exists. How long a reply or a digest takes
   isn't covered, so the wait in line shows that other labs have work.
+- That `STET_MEMORY=2G` is enough for two of the largest digests at once, and that a digest which has
+  too little waits, and finishes once the limit is raised.
 - The largest upload, nearly the largest results and 100,000 masses that all round the same, through
   the built server, and outside the gate, that the upload with the most forms finishes and is emailed.
