@@ -193,6 +193,23 @@ test "a field that the search would ignore is refused, and named" with scenarios
   })
 }
 
+fn as_text_and_file(field: Str) -> List<multipart.Part> {
+  [:field(field, "1"), :file(field, "a.txt", "text/plain", "1")]
+}
+
+test "an unknown field is named before any other mistake in the form's fields" with scenarios {
+  with_server(() => {
+    (ann, form) = (sign_up("ann"), Form {})
+    for mistake in as_text_and_file("ion") + as_text_and_file("masses") {
+      for unknown in as_text_and_file("note") {
+        for extra in [[mistake, unknown], [unknown, mistake]] {
+          expect refused_field(put_parts(ann, "gel", form.parts() + extra)) == "note"
+        }
+      }
+    }
+  })
+}
+
 test "a file that's also sent as text is refused, whichever comes first" with scenarios {
   with_server(() => {
     (ann, form) = (sign_up("ann"), scenes.one_protein("LVNELTEFAK", "500"))
