@@ -30,22 +30,18 @@ const setting_fields: List<Text> = [
 
 // A setting that was misspelled or sent as a file would otherwise silently give the wrong search.
 fn check_field_names(form: multipart.Form) {
-  for (field, _) in form.fields.all {
-    if not setting_fields.has(field) and not file_fields.has(field) { fail unknown_field(field) }
+  sent_as_files = form.files.map(file => file.header.field_name)
+  for field in form.fields.all.map(((name, _)) => name) + sent_as_files {
+    if not setting_fields.has(field) and not file_fields.has(field) {
+      fail error.with_field(error.bad_request("isn't a field of an upload"), field)
+    }
   }
 
-  for file in form.files {
-    field = file.header.field_name
+  for field in sent_as_files {
     if setting_fields.has(field) {
       fail error.with_field(error.bad_request("has to be text, and not a file"), field)
     }
-
-    if not file_fields.has(field) { fail unknown_field(field) }
   }
-}
-
-fn unknown_field(field: Str) -> error.Error {
-  error.with_field(error.bad_request("isn't a field of an upload"), field)
 }
 
 pub fn read(form: multipart.Form) -> Upload {
