@@ -119,7 +119,7 @@ up other writes for about a second. The gate doesn't run the slowest, but this d
 Set `STET_MEMORY=2G`. That's enough for two of the largest digests at once, each with an upload of
 50 MB and results of 60 MB. We measured such pairs: none ran out at `2G` or `1G`, and some did at `768M`.
 The process peaked at about 750 MB, but the limit has to be well over what it's seen to use. Uploads
-that arrive together each take memory of their own, so allow about 200 MB for each further large one.
+that arrive together each take memory of their own, which is about 200 MB for the largest.
 
 With too little, an upload may be refused, or its digest may be accepted and stay `waiting`. It's tried
 again until you restart the server with a higher limit, just as it waits out a full disk. Only the log

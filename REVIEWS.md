@@ -1,4 +1,5 @@
 # Reviews
+Both bugs below have since been fixed, and NOTES.md has the owner's answers to the questions.
 
 ## 2027-01-07, of 9d6b273
 One small bug, in reading the form. None was found in the search, the line, the emails or privacy.
