@@ -123,7 +123,7 @@ that arrive together each take memory of their own, which is about 200 MB for th
 
 With too little, an upload may be refused, or its digest may be accepted and stay `waiting`. It's tried
 again until you restart the server with a higher limit, just as it waits out a full disk. Only the log
-says why, at each try:
+says why, in lines like these:
 
     task stopped: Memory (the process's limit is 400 MB, with 298 MB in use, …
     jobs: try 5 of 22d77209… in digests failed, so it will be retried: it ran out of memory
