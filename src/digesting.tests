@@ -2,7 +2,7 @@ import server/scenarios {
   TestClient, becomes_true, checkpoint, count_files_containing, kill, set_disk_fault, start, wait,
 }
 import ./earlier_release { upgrade_while_waiting, with_releases }
-import ./scenes { Form, delivered, finished, sign_up, submit, with_server, with_settings }
+import ./scenes { TestUpload, delivered, finished, sign_up, submit, with_server, with_settings }
 
 test "a digest is done in the background, and its results can be downloaded" with scenarios {
   with_server(() => {
@@ -20,14 +20,14 @@ test "a digest is done in the background, and its results can be downloaded" wit
 // Trypsin cuts this protein into 11 GKs, and then 11 - m of its peptides have m missed cleavages.
 // The masses are those peptides' own, and then that of GK with errors of 4.5 ppm, a little more,
 // and 10%.
-fn gk_form(missed_cleavages: Int, tolerance_ppm: Str) -> Form {
+fn gk_upload(missed_cleavages: Int, tolerance_ppm: Str) -> TestUpload {
   var masses = ""
   for count in 1..=11 {
     mass = count * 185_116_427 + 18_010_565
     masses.add("{mass / 1_000_000}.{(mass % 1_000_000).zero_pad(6)}\n")
   }
 
-  Form {
+  TestUpload {
     sequences: ">p\n{"GK".repeat(11)}",
     masses: masses + "203.127906\n203.127907\n223.439691\n",
     missed_cleavages: "{missed_cleavages}",
@@ -52,8 +52,8 @@ test "each digest is searched with its own settings, even after a restart" with 
     researchers = [sign_up("ann"), sign_up("bo")]
     set_disk_fault(:slow(1s))  // They're all in the line at once.
     tasks.each_index(cases.size, at => {
-      form = gk_form(cases[at].0, cases[at].1)
-      expect submit(researchers[at % 2], "gel{at / 2}", form).status() == 201
+      upload = gk_upload(cases[at].0, cases[at].1)
+      expect submit(researchers[at % 2], "gel{at / 2}", upload).status() == 201
     })
 
     expect researchers.sum(client => count_waiting(client)) >= 4
@@ -72,7 +72,7 @@ test "each digest is searched with its own settings, even after a restart" with 
 }
 
 // Each of its 100 masses matches, which takes about 7,000 bytes.
-fn many_matches() -> Form { Form { masses: "1162.62\n".repeat(100) } }
+fn many_matches() -> TestUpload { TestUpload { masses: "1162.62\n".repeat(100) } }
 
 test "a digest fails if its results are too large, or there's no room for them" with scenarios {
   (setting, failure) =
@@ -203,8 +203,8 @@ fn most_running(researchers: [(Str, Str)]) -> (Int, Int) {
       wait(200ms)
     },
     () => tasks.each_index(digests, i => {
-      form = Form { sequences: ">protein{i}\nLVNELTEFAK" }
-      expect submit(clients[i % count], "gel{i}", form).status() == 201
+      upload = TestUpload { sequences: ">protein{i}\nLVNELTEFAK" }
+      expect submit(clients[i % count], "gel{i}", upload).status() == 201
     }),
   )
 
@@ -251,13 +251,14 @@ test "a waiting digest that an upgrade makes unreadable fails, and its researche
     (">first\nGGK\n;second\nLVNELTEFAK", "line 3: a header has to begin with >"),
   )
   with_releases([], () => {
-    (ann, form) = (sign_up("ann"), Form { sequences, masses: "1162.623389", missed_cleavages: "0" })
+    (ann, upload) =
+      (sign_up("ann"), TestUpload { sequences, masses: "1162.623389", missed_cleavages: "0" })
     since = checkpoint()
-    upgrade_while_waiting(ann, "gel", form)
+    upgrade_while_waiting(ann, "gel", upload)
     reply = finished(ann, "gel")
     expect reply.text_at("status") == "failed" and reply.text_at("failure") == "unreadable_upload"
-    expect ann.get("/digests/gel/sequences").body == form.sequences
-    expect ann.get("/digests/gel/masses").body == form.masses
+    expect ann.get("/digests/gel/sequences").body == upload.sequences
+    expect ann.get("/digests/gel/masses").body == upload.masses
     expect ann.get("/digests/gel/matches").status() == 409
 
     expect delivered(ann, "gel") == "sent"
@@ -273,7 +274,7 @@ test "a waiting digest that an upgrade makes unreadable fails, and its researche
 
 test "a digest that had finished keeps its results, though its file would now be refused"
     with scenarios {
-  form = Form {
+  upload = TestUpload {
     sequences: ">first\nGGK\n;second\nLVNELTEFAK",
     masses: "1162.623389",
     missed_cleavages: "0",
@@ -282,14 +283,14 @@ test "a digest that had finished keeps its results, though its file would now be
   with_releases([], () => {
     ann = sign_up("ann")
     start(["RELEASE=searching"])
-    expect submit(ann, "gel", form).status() == 201
+    expect submit(ann, "gel", upload).status() == 201
     expect becomes_true(1m, () => count_files_containing("first,1,4,13,") == 2)
 
     start(["RELEASE=this"])
-    expect submit(ann, "gel", form).status() == 400
+    expect submit(ann, "gel", upload).status() == 400
     expect delivered(ann, "gel") == "sent"
     expect ann.get("/digests/gel").text_at("status") == "done"
-    expect ann.get("/digests/gel/sequences").body == form.sequences
+    expect ann.get("/digests/gel/sequences").body == upload.sequences
     expect ann.get("/digests/gel/matches").body
       == search.plain_header + "first,1,4,13,LVNELTEFAK,0,1162623389,1,1162623389,0,0.000\r\n"
   })
@@ -319,7 +320,7 @@ test "whatever an earlier release accepted comes out as it would if it were uplo
   mass_lines: MassLines,
 ) with scenarios {
   set_time_limit(120s)
-  form = Form {
+  upload = TestUpload {
     sequences: sequence_lines.map(line => line.text).join("\n"),
     masses: mass_lines.map(line => line.text).join("\n"),
   }
@@ -328,11 +329,11 @@ test "whatever an earlier release accepted comes out as it would if it were uplo
   with_releases(["MAX_RESULTS_BYTES=1000"], () => {
     ann = sign_up("ann")
     since = checkpoint()
-    upgrade_while_waiting(ann, "old", form)
+    upgrade_while_waiting(ann, "old", upload)
     expect delivered(ann, "old") == "sent"
     [email] = since.outgoing_calls("MAIL") else panic("there wasn't one email")
 
-    reply = submit(ann, "new", form)
+    reply = submit(ann, "new", upload)
     if reply.status() == 400 {
       expect ann.get("/digests/old").text_at("failure") == "unreadable_upload"
       expect email.contains(reply.text_at("message"))
@@ -351,7 +352,7 @@ test "whatever fails in the server, only an unreadable digest fails as one, and 
     ann = sign_up("ann")
     since = checkpoint()
     start(["RELEASE=earlier"])
-    expect submit(ann, "bad", Form { masses: "1\nx" }).status() == 201
+    expect submit(ann, "bad", TestUpload { masses: "1\nx" }).status() == 201
     expect submit(ann, "good").status() == 201
     simulate(() => {
       start(["RELEASE=this"])

@@ -4,13 +4,14 @@ import server/scenarios {
   set_peer, start, wait,
 }
 import ./scenes {
-  Form, put_parts, sign_up, submit, with_server, with_settings, delivered, finished,
+  TestUpload, put_parts, sign_up, submit, with_server, with_settings, delivered, finished,
 }
 
 test "a digest is saved with its settings, for its researcher alone" with scenarios {
   with_server(() => {
     (ann, bo) = (sign_up("ann"), sign_up("bo"))
-    expect submit(ann, "gel", Form { missed_cleavages: "9", tolerance_ppm: "4.5" }).status() == 201
+    expect submit(ann, "gel", TestUpload { missed_cleavages: "9", tolerance_ppm: "4.5" }).status()
+      == 201
     expect submit(anonymous(), "gel").status() == 401
 
     kill()
@@ -54,7 +55,11 @@ test "an upload may be sent again, but its name can't be used for another" with 
     ann = sign_up("ann")
     expect submit(ann, "gel").status() == 201
     expect submit(ann, "gel").status() == 200
-    for other in [Form { sequences: ">p\nK" }, Form { masses: "1" }, Form { tolerance_ppm: "1" }] {
+    for other in [
+      TestUpload { sequences: ">p\nK" },
+      TestUpload { masses: "1" },
+      TestUpload { tolerance_ppm: "1" },
+    ] {
       expect submit(ann, "gel", other).status() == 409
     }
 
@@ -66,7 +71,7 @@ test "when two uploads race for a name, only one gets it" with scenarios {
   with_server(() => {
     ann = sign_up("ann")
     statuses = simulate(only: [], () => tasks.map_index(2, i => {
-      submit(ann, "gel", Form { missed_cleavages: "{i}" }).status()
+      submit(ann, "gel", TestUpload { missed_cleavages: "{i}" }).status()
     }))
 
     expect statuses.sorted() == [201, 409]
@@ -83,26 +88,27 @@ test "a bad upload is refused, with the field at fault" with scenarios {
   with_server(() => {
     ann = sign_up("ann")
     for missed_cleavages in ["-1", "10", "1.5", ""] {
-      expect refused_field(submit(ann, "gel", Form { missed_cleavages })) == "missed_cleavages"
+      expect refused_field(submit(ann, "gel", TestUpload { missed_cleavages }))
+        == "missed_cleavages"
     }
 
     for tolerance_ppm in ["-0.001", "100000.001", "0.0001", "ten"] {
-      expect refused_field(submit(ann, "gel", Form { tolerance_ppm })) == "tolerance_ppm"
+      expect refused_field(submit(ann, "gel", TestUpload { tolerance_ppm })) == "tolerance_ppm"
     }
 
     for ion in ["MH2+", "mh+", "MH", "protonated"] {
-      expect refused_field(submit(ann, "gel", Form { more: [("ion", ion)] })) == "ion"
+      expect refused_field(submit(ann, "gel", TestUpload { more: [("ion", ion)] })) == "ion"
     }
 
-    form = Form {}
+    upload = TestUpload {}
     for at, field in ["sequences", "masses", "missed_cleavages", "tolerance_ppm"] {
-      var parts = form.parts()
+      var parts = upload.parts()
       _ = parts.remove(at)
       expect refused_field(put_parts(ann, "gel", parts)) == field
     }
 
-    expect refused_field(submit(ann, "gel", Form { masses: "1\nx" })) == "masses"
-    reply = submit(ann, "gel", Form { sequences: ">p\nK\n>q\nK2" })
+    expect refused_field(submit(ann, "gel", TestUpload { masses: "1\nx" })) == "masses"
+    reply = submit(ann, "gel", TestUpload { sequences: ">p\nK\n>q\nK2" })
     expect refused_field(reply) == "sequences" and reply.contains("line 4")
 
     for name in ["a%20b", "a%0Ab", "n".repeat(81)] { expect submit(ann, name).status() == 400 }
@@ -124,18 +130,19 @@ test "a wrong modification is refused, and quoted" with scenarios {
       "CC+1",
       `é"+1`,
     ] {
-      reply = submit(ann, "gel", Form { more: [(field, "W+1, {wrong} ,Y+1")] })
+      reply = submit(ann, "gel", TestUpload { more: [(field, "W+1, {wrong} ,Y+1")] })
       expect refused_field(reply) == field
       expect reply.text_at("message").starts_with("{field}: \"{wrong}\" ")
-      expect reply.text_at("error") == submit(ann, "gel", Form { masses: "x" }).text_at("error")
+      expect reply.text_at("error")
+        == submit(ann, "gel", TestUpload { masses: "x" }).text_at("error")
     }
 
-    reply = submit(ann, "gel", Form { more: [(field, "CC+1")] })
+    reply = submit(ann, "gel", TestUpload { more: [(field, "CC+1")] })
     expect reply.text_at("message")
       == `fixed_modifications: "CC+1" has a letter that's already been given`
     expect not since.was_logged("CC+1")
     expect ann.get("/digests").int_at("digests.size") == 0
-    expect submit(ann, "gel", Form { more: [(field, "G-50,N+5000")] }).status() == 201
+    expect submit(ann, "gel", TestUpload { more: [(field, "G-50,N+5000")] }).status() == 201
   })
 }
 
@@ -158,21 +165,21 @@ test "the lists of modifications have limits, and can't share a letter" with sce
   with_server(() => {
     ann = sign_up("ann")
     for (field, quoted, more) in mistakes {
-      reply = submit(ann, "gel", Form { more })
+      reply = submit(ann, "gel", TestUpload { more })
       expect refused_field(reply) == field and reply.text_at("message").contains(quoted)
     }
 
     expect ann.get("/digests").int_at("digests.size") == 0
-    expect submit(ann, "gel", Form { more: [(fixed, ten), (variable, four)] }).status() == 201
+    expect submit(ann, "gel", TestUpload { more: [(fixed, ten), (variable, four)] }).status() == 201
   })
 }
 
 test "a field that the search would ignore is refused, and named" with scenarios {
   with_server(() => {
-    (ann, form) = (sign_up("ann"), Form {})
+    (ann, upload) = (sign_up("ann"), TestUpload {})
     for field in ["fixed_modification", "Masses", "é <b>"] {
-      as_text = put_parts(ann, "gel", form.parts() + [:field(field, "")])
-      as_file = put_parts(ann, "gel", form.parts() + [:file(field, "a.txt", "text/plain", "1")])
+      as_text = put_parts(ann, "gel", upload.parts() + [:field(field, "")])
+      as_file = put_parts(ann, "gel", upload.parts() + [:file(field, "a.txt", "text/plain", "1")])
       for reply in [as_text, as_file] {
         expect refused_field(reply) == field
         expect reply.text_at("message") == "{field}: isn't a field of an upload"
@@ -184,9 +191,10 @@ test "a field that the search would ignore is refused, and named" with scenarios
       "missed_cleavages", "tolerance_ppm", "ion", "fixed_modifications", "variable_modifications",
       "max_variable_modifications",
     ] {
-      reply = put_parts(ann, "gel", form.parts() + [:file(field, "a.txt", "text/plain", "1")])
+      reply = put_parts(ann, "gel", upload.parts() + [:file(field, "a.txt", "text/plain", "1")])
       expect refused_field(reply) == field
-      expect refused_field(submit(ann, "gel", Form { more: [(field, ""), (field, "")] })) == field
+      expect refused_field(submit(ann, "gel", TestUpload { more: [(field, ""), (field, "")] }))
+        == field
     }
 
     expect ann.get("/digests").int_at("digests.size") == 0
@@ -197,13 +205,13 @@ fn as_text_and_file(field: Str) -> List<multipart.Part> {
   [:field(field, "1"), :file(field, "a.txt", "text/plain", "1")]
 }
 
-test "an unknown field is named before any other mistake in the form's fields" with scenarios {
+test "an unknown field is named before any other mistake in the upload's fields" with scenarios {
   with_server(() => {
-    (ann, form) = (sign_up("ann"), Form {})
+    (ann, upload) = (sign_up("ann"), TestUpload {})
     for mistake in as_text_and_file("ion") + as_text_and_file("masses") {
       for unknown in as_text_and_file("note") {
         for extra in [[mistake, unknown], [unknown, mistake]] {
-          expect refused_field(put_parts(ann, "gel", form.parts() + extra)) == "note"
+          expect refused_field(put_parts(ann, "gel", upload.parts() + extra)) == "note"
         }
       }
     }
@@ -212,11 +220,11 @@ test "an unknown field is named before any other mistake in the form's fields" w
 
 test "a file that's also sent as text is refused, whichever comes first" with scenarios {
   with_server(() => {
-    (ann, form) = (sign_up("ann"), scenes.one_protein("LVNELTEFAK", "500"))
+    (ann, upload) = (sign_up("ann"), scenes.one_protein("LVNELTEFAK", "500"))
     for (field, filled) in [("masses", "1162.62"), ("sequences", ">b\nGGK")] {
       for text in [filled, ""] {
-        for at in [0, form.parts().size] {
-          var parts = form.parts()
+        for at in [0, upload.parts().size] {
+          var parts = upload.parts()
           parts.insert(at, :field(field, text))
           expect refused_field(put_parts(ann, "gel", parts)) == field
           expect ann.get("/digests/gel").status() == 404
@@ -229,16 +237,16 @@ test "a file that's also sent as text is refused, whichever comes first" with sc
 test "an upload that's sent again with more masses as text isn't taken for a repeat"
     with scenarios {
   with_server(() => {
-    (ann, form) = (sign_up("ann"), scenes.one_protein("LVNELTEFAK", "500"))
-    expect submit(ann, "gel", form).status() == 201
+    (ann, upload) = (sign_up("ann"), scenes.one_protein("LVNELTEFAK", "500"))
+    expect submit(ann, "gel", upload).status() == 201
     expect delivered(ann, "gel") == "sent"
     shown = ann.get("/digests/gel").body
 
-    with_text = Form { ..form, more: [("masses", "1162.62")] }
+    with_text = TestUpload { ..upload, more: [("masses", "1162.62")] }
     expect refused_field(submit(ann, "gel", with_text)) == "masses"
     expect ann.get("/digests/gel").body == shown
     expect ann.get("/digests/gel/masses").body == "500"
-    expect submit(ann, "gel", form).status() == 200
+    expect submit(ann, "gel", upload).status() == 200
   })
 }
 
@@ -252,10 +260,10 @@ test "a name may have 80 characters, of every kind that's allowed" with scenario
 
 test "a digest keeps its files as they were uploaded" with scenarios {
   with_server(() => {
-    (ann, bo, form) = (sign_up("ann"), sign_up("bo"), Form {})
-    expect submit(ann, "gel", form).status() == 201
-    expect ann.get("/digests/gel/sequences").body == form.sequences
-    expect ann.get("/digests/gel/masses").body == form.masses
+    (ann, bo, upload) = (sign_up("ann"), sign_up("bo"), TestUpload {})
+    expect submit(ann, "gel", upload).status() == 201
+    expect ann.get("/digests/gel/sequences").body == upload.sequences
+    expect ann.get("/digests/gel/masses").body == upload.masses
     for path in ["sequences", "masses"] { expect bo.get("/digests/gel/{path}").status() == 404 }
     expect bo.delete("/digests/gel").status() == 404
   })
@@ -264,13 +272,13 @@ test "a digest keeps its files as they were uploaded" with scenarios {
 test "deleting a digest frees its room" with scenarios {
   with_settings(["QUOTA_BYTES=5000"], () => {
     ann = sign_up("ann")
-    form = Form { sequences: ">p\n{"A".repeat(3_000)}" }
-    expect submit(ann, "first", form).status() == 201
-    expect submit(ann, "first", form).status() == 200  // A repeat takes no room.
-    expect submit(ann, "second", form).status() == 403
+    upload = TestUpload { sequences: ">p\n{"A".repeat(3_000)}" }
+    expect submit(ann, "first", upload).status() == 201
+    expect submit(ann, "first", upload).status() == 200  // A repeat takes no room.
+    expect submit(ann, "second", upload).status() == 403
     expect ann.delete("/digests/first").status() == 204
     expect ann.get("/digests/first").status() == 404
-    expect submit(ann, "second", form).status() == 201
+    expect submit(ann, "second", upload).status() == 201
   })
 }
 
@@ -311,7 +319,7 @@ test "a digest never gets the results of a deleted one that had its name" with s
     simulate(only: [], () => {
       expect submit(ann, "gel").status() == 201
       expect ann.delete("/digests/gel").status() == 204
-      expect submit(ann, "gel", Form { masses: "500" }).status() == 201
+      expect submit(ann, "gel", TestUpload { masses: "500" }).status() == 201
       expect delivered(ann, "gel") == "sent"
     })
 
@@ -321,20 +329,20 @@ test "a digest never gets the results of a deleted one that had its name" with s
 }
 
 // A / separates the lines. Only LVNELTEFAK matches.
-fn form_of(lines: Str) -> Form {
-  Form { sequences: lines.replace(" / ", "\n"), masses: "1162.623389", missed_cleavages: "0" }
+fn upload_of(lines: Str) -> TestUpload {
+  TestUpload { sequences: lines.replace(" / ", "\n"), masses: "1162.623389", missed_cleavages: "0" }
 }
 
 // Returns why the sequences are refused.
 fn refusal_of(client: TestClient, lines: Str) -> Text {
-  reply = submit(client, "gel", form_of(lines))
+  reply = submit(client, "gel", upload_of(lines))
   expect refused_field(reply) == "sequences"
   expect client.get("/digests/gel").status() == 404
   reply.text_at("message")
 }
 
 fn rows_for(client: TestClient, lines: Str) -> List<Text> {
-  expect submit(client, "gel", form_of(lines)).status() == 201
+  expect submit(client, "gel", upload_of(lines)).status() == 201
   _ = finished(client, "gel")
   client.get("/digests/gel/matches").body.lines()[1..].map(row => Text(row))
 }

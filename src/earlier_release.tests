@@ -18,7 +18,7 @@ import ./accounts
 import ./deployment
 import ./digesting
 import ./main
-import ./scenes { Form, submit }
+import ./scenes { TestUpload, submit }
 import ./state { Digest, database }
 import ./uploads { Upload }
 
@@ -32,8 +32,8 @@ fn blank_comments(file: [u8]) -> List<u8> {
     .join("\n")
 }
 
-fn create(caller: SignedIn<Text>, name: Str, form: multipart.Form) -> Response {
-  upload = uploads.read(form)
+fn create(caller: SignedIn<Text>, name: Str, body: multipart.Form) -> Response {
+  upload = uploads.read(body)
 
   sequences = if release() == "searching" {
     blank_comments(upload.sequences)
@@ -113,9 +113,9 @@ pub fn with_releases(extra: [Str], scene: fn()) {
   scenarios.run(either_release, settings: scenes.settings_with(extra), scene)
 }
 
-// The earlier release accepts the form, and this one then starts on the same data.
-pub fn upgrade_while_waiting(client: TestClient, name: Str, form: Form) {
+// The earlier release accepts the upload, and this one then starts on the same data.
+pub fn upgrade_while_waiting(client: TestClient, name: Str, upload: TestUpload) {
   start(["RELEASE=earlier"])
-  expect submit(client, name, form).status() == 201
+  expect submit(client, name, upload).status() == 201
   start(["RELEASE=this"])
 }

@@ -1,11 +1,11 @@
 // Searches for ions and modified peptides, through the server.
 import server/scenarios { TestClient }
 import ./search
-import ./scenes { Form, finished, one_protein, sign_up, submit, wide_header, with_server }
+import ./scenes { TestUpload, finished, one_protein, sign_up, submit, wide_header, with_server }
 
-// Submits the form under this name, and returns the rows of its results.
-fn rows_for(client: TestClient, name: Str, form: Form) -> List<Text> {
-  expect submit(client, name, form).status() == 201
+// Submits the upload under this name, and returns the rows of its results.
+fn rows_for(client: TestClient, name: Str, upload: TestUpload) -> List<Text> {
+  expect submit(client, name, upload).status() == 201
   _ = finished(client, name)
   results = client.get("/digests/{name}/matches").body
   rows = results.strip_prefix(wide_header) else panic("it has the two extra columns")
@@ -15,8 +15,8 @@ fn rows_for(client: TestClient, name: Str, form: Form) -> List<Text> {
 test "the tolerance and the errors are measured from the mass of MH+" with scenarios {
   with_server(() => {
     ann = sign_up("ann")
-    form = one_protein("LVNELTEFAK", "1163.642301 1163.642302 1162.623389", [("ion", "MH+")])
-    expect rows_for(ann, "gel", form)
+    upload = one_protein("LVNELTEFAK", "1163.642301 1163.642302 1162.623389", [("ion", "MH+")])
+    expect rows_for(ann, "gel", upload)
       == ["a,1,1,10,LVNELTEFAK,0,1162623389,1,1163642301,11636,10.000,,1163630665"]
     expect ann.get("/digests/gel").text_at("ion") == "MH+"
   })
@@ -38,8 +38,8 @@ test "an alkylated peptide's MH+ only matches if the upload says so" with scenar
 
 test "a modification's letter stands only for itself" with scenarios {
   with_server(() => {
-    form = one_protein("IJLLK", "598.441784 600.441784", [("fixed_modifications", "L+1, W+5")])
-    expect rows_for(sign_up("ann"), "gel", form)
+    upload = one_protein("IJLLK", "598.441784 600.441784", [("fixed_modifications", "L+1, W+5")])
+    expect rows_for(sign_up("ann"), "gel", upload)
       == ["a,1,1,5,IJLLK,0,598441784,2,600441784,0,0.000,2xL+1.000000,600441784"]
   })
 }
@@ -54,19 +54,19 @@ test "a peptide has a form for each count that its residues and the limit allow"
   with_server(() => {
     ann = sign_up("ann")
     for (limit, count) in [("3", 3), ("1", 2), ("0", 1), ("", 3)] {
-      form = one_protein("AMMK", "479.223612 495.218527 511.213442 527.208357", [
+      upload = one_protein("AMMK", "479.223612 495.218527 511.213442 527.208357", [
         ("variable_modifications", "M+15.994915"),
         ("max_variable_modifications", limit),
       ])
 
-      expect rows_for(ann, "gel{limit}", form) == rows[..count].map(row => Text(row))
+      expect rows_for(ann, "gel{limit}", upload) == rows[..count].map(row => Text(row))
       expect ann.get("/digests/gel{limit}").json_at("counts")
         == "\{\"proteins\":1,\"peptides\":1,\"ambiguous_peptides\":0,\"matches\":{count}}"
     }
   })
 }
 
-fn cmwck(variable: Str) -> Form {
+fn cmwck(variable: Str) -> TestUpload {
   one_protein("CMWCK", "799.281539 669.243696", [
     ("fixed_modifications", "C+57.021464"),
     ("variable_modifications", variable),
@@ -93,10 +93,14 @@ test "trypsin cuts after a modified residue, and fixed shifts are outside the li
     ("max_variable_modifications", "1"),
   ]
 
-  form = Form { ..one_protein("GGKQGK", "268.162655 572.32531", more), missed_cleavages: "1" }
+  upload = TestUpload {
+    ..one_protein("GGKQGK", "268.162655 572.32531", more),
+    missed_cleavages: "1",
+  }
+
   with_server(() => {
     ann = sign_up("ann")
-    expect rows_for(ann, "gel", form) == [
+    expect rows_for(ann, "gel", upload) == [
       "a,1,1,3,GGK,0,260148456,1,268162655,0,0.000,1xK+8.014199,268162655",
       "a,1,1,6,GGKQGK,1,573323461,2,572325310,0,0.000,2xK+8.014199 1xQ-17.026549,572325310",
     ]
@@ -109,8 +113,8 @@ test "trypsin cuts after a modified residue, and fixed shifts are outside the li
 
 test "an upload is only a repeat if its ion and its modifications are the same" with scenarios {
   with_server(() => {
-    (ann, form) = (sign_up("ann"), one_protein("YICDNQDTISSK", "1443.642", alkylated))
-    expect submit(ann, "gel", form).status() == 201
+    (ann, upload) = (sign_up("ann"), one_protein("YICDNQDTISSK", "1443.642", alkylated))
+    expect submit(ann, "gel", upload).status() == 201
     for (ion, fixed, variable, limit, status) in [
       ("MH+", "C+57.0214640", "", "2", 200),
       ("neutral", "C+57.021464", "", "", 409),
@@ -118,7 +122,7 @@ test "an upload is only a repeat if its ion and its modifications are the same" 
       ("MH+", "", "C+57.021464", "", 409),
       ("MH+", "C+57.021464", "", "3", 409),
     ] {
-      again = Form { ..form, more: fields(ion, fixed, variable, limit) }
+      again = TestUpload { ..upload, more: fields(ion, fixed, variable, limit) }
       expect submit(ann, "gel", again).status() == status
     }
 
@@ -147,7 +151,8 @@ test "a repeat has its modifications and their letters in the same order" with s
       ("C+1,K+2", "M+4,ST+3", 409),
       ("C+1,K+2", "TS+3,M+4", 409),
     ] {
-      expect submit(ann, "gel", Form { more: fields("", fixed, variable, "") }).status() == status
+      expect submit(ann, "gel", TestUpload { more: fields("", fixed, variable, "") }).status()
+        == status
     }
   })
 }
@@ -155,7 +160,7 @@ test "a repeat has its modifications and their letters in the same order" with s
 test "without modifications or an ion, the limit adds no columns" with scenarios {
   with_server(() => {
     ann = sign_up("ann")
-    expect submit(ann, "gel", Form { more: fields("neutral", "", "", "3") }).status() == 201
+    expect submit(ann, "gel", TestUpload { more: fields("neutral", "", "", "3") }).status() == 201
     _ = finished(ann, "gel")
     expect ann.get("/digests/gel/matches").body == search.plain_header + scenes.albumin_row
   })

@@ -5,7 +5,7 @@ import server/scenarios {
 }
 import ./earlier_release { with_releases }
 import ./scenes {
-  Form, albumin_row, delivered, finished, sign_up, submit, with_server, with_settings,
+  TestUpload, albumin_row, delivered, finished, sign_up, submit, with_server, with_settings,
 }
 
 // The fake relay decodes an attachment, puts it after the text, and changes each CR LF to LF.
@@ -35,7 +35,8 @@ test "an email gives the digest's own settings and counts" with scenarios {
   with_server(() => {
     ann = sign_up("ann")
     since = checkpoint()
-    expect submit(ann, "gel", Form { missed_cleavages: "2", tolerance_ppm: "2.5" }).status() == 201
+    expect submit(ann, "gel", TestUpload { missed_cleavages: "2", tolerance_ppm: "2.5" }).status()
+      == 201
     expect delivered(ann, "gel") == "sent"
     expect since.outgoing_calls("MAIL ann@example.com")[0].body.contains("""
       Missed cleavages: at most 2
@@ -49,7 +50,7 @@ test "an email gives the digest's own settings and counts" with scenarios {
 }
 
 test "an email gives the digest's modifications, and has them in its rows" with scenarios {
-  form = scenes.one_protein("CMWCK", "799.281539", [
+  upload = scenes.one_protein("CMWCK", "799.281539", [
     ("fixed_modifications", "C+57.021464"),
     ("variable_modifications", "M+15.994915,YTS-1"),
     ("max_variable_modifications", "3"),
@@ -58,7 +59,7 @@ test "an email gives the digest's modifications, and has them in its rows" with 
   with_server(() => {
     ann = sign_up("ann")
     since = checkpoint()
-    expect submit(ann, "gel", form).status() == 201
+    expect submit(ann, "gel", upload).status() == 201
     expect delivered(ann, "gel") == "sent"
     [email] = since.outgoing_calls("MAIL") else panic("there wasn't one email")
     expect email.body.contains("""
@@ -79,7 +80,7 @@ test "an email says what its masses are" with scenarios {
     ann = sign_up("ann")
     since = checkpoint()
     for at, ion in ["neutral", "MH+"] {
-      expect submit(ann, "gel{at}", Form { more: [("ion", ion)] }).status() == 201
+      expect submit(ann, "gel{at}", TestUpload { more: [("ion", ion)] }).status() == 201
       expect delivered(ann, "gel{at}") == "sent"
     }
 
@@ -105,9 +106,9 @@ test "a digest that matches nothing, or fails, is emailed too" with scenarios {
   with_settings(["MAX_RESULTS_BYTES=1000"], () => {
     ann = sign_up("ann")
     since = checkpoint()
-    expect submit(ann, "blank", Form { masses: "500" }).status() == 201
+    expect submit(ann, "blank", TestUpload { masses: "500" }).status() == 201
     expect delivered(ann, "blank") == "sent"
-    expect submit(ann, "wide", Form { masses: "1162.62\n".repeat(100) }).status() == 201
+    expect submit(ann, "wide", TestUpload { masses: "1162.62\n".repeat(100) }).status() == 201
     expect delivered(ann, "wide") == "sent"
 
     [blank, wide] = since.outgoing_calls("MAIL ann@example.com") else panic("there weren't two")
@@ -119,17 +120,17 @@ test "a digest that matches nothing, or fails, is emailed too" with scenarios {
 
 test "a researcher who does as an over-quota email says gets their results" with scenarios {
   with_settings(["QUOTA_BYTES=10000"], () => {
-    (ann, form) = (sign_up("ann"), Form { masses: "1162.62\n".repeat(100) })
-    expect submit(ann, "old", Form { sequences: ">p\n{"A".repeat(4_000)}" }).status() == 201
+    (ann, upload) = (sign_up("ann"), TestUpload { masses: "1162.62\n".repeat(100) })
+    expect submit(ann, "old", TestUpload { sequences: ">p\n{"A".repeat(4_000)}" }).status() == 201
     expect delivered(ann, "old") == "sent"
     since = checkpoint()
-    expect submit(ann, "gel", form).status() == 201
+    expect submit(ann, "gel", upload).status() == 201
     expect delivered(ann, "gel") == "sent"
     [email] = since.outgoing_calls("MAIL") else panic("there wasn't one email")
     expect email.contains("Delete some other digests") and email.contains("delete this one first")
 
     for name in ["old", "gel"] { expect ann.delete("/digests/{name}").status() == 204 }
-    expect submit(ann, "gel", form).status() == 201
+    expect submit(ann, "gel", upload).status() == 201
     expect finished(ann, "gel").text_at("status") == "done"
   })
 }
@@ -145,11 +146,11 @@ const small_emails = "MAX_ATTACHMENT_BYTES=30000"
 test "large results are split over several emails, and no match is left out" with scenarios {
   (ion, mass, header) =
     each(("neutral", "1162.62", search.plain_header), ("MH+", "1163.63", scenes.wide_header))
-  form = Form { masses: "{mass}\n".repeat(1_000), more: [("ion", ion)] }
+  upload = TestUpload { masses: "{mass}\n".repeat(1_000), more: [("ion", ion)] }
   with_settings([small_emails], () => {
     ann = sign_up("ann")
     since = checkpoint()
-    expect submit(ann, "gel", form).status() == 201
+    expect submit(ann, "gel", upload).status() == 201
     expect delivered(ann, "gel") == "sent"
 
     var joined = Text(header)
@@ -202,7 +203,7 @@ const three_parts: List<Text> = ["gel-part1.csv", "gel-part2.csv", "gel-part3.cs
 fn mail_some_parts(client: TestClient, count: Int) {
   since = checkpoint()
   set_peer("smtp", :slow(5s))
-  expect submit(client, "gel", Form { masses: "1162.62\n".repeat(1_000) }).status() == 201
+  expect submit(client, "gel", TestUpload { masses: "1162.62\n".repeat(1_000) }).status() == 201
   expect becomes_true(5m, () => files_mailed(since).size == count)
 }
 
@@ -265,11 +266,11 @@ test "the longest unmodified row fits in the smallest email that an operator may
     with scenarios {
   // Each quote is doubled, and no longer peptide is within 10% of the heaviest mass.
   sequences = ">={`"`.repeat(999)}\n{"G".repeat(19_485)}"
-  form = Form { sequences, masses: "1000000\n1000000", tolerance_ppm: "100000" }
+  upload = TestUpload { sequences, masses: "1000000\n1000000", tolerance_ppm: "100000" }
   with_settings([small_emails], () => {
     ann = sign_up("ann")
     since = checkpoint()
-    expect submit(ann, "gel", form).status() == 201
+    expect submit(ann, "gel", upload).status() == 201
     expect delivered(ann, "gel") == "sent"
     expect files_mailed(since) == three_parts[..2]
 
@@ -282,7 +283,7 @@ test "the longest unmodified row fits in the smallest email that an operator may
 test "a row that a negative shift makes longer than an email is still sent whole" with scenarios {
   // Each G weighs 7.021464 daltons, so even the longest protein is light enough to match.
   longest = "G".repeat(100_000)
-  form = Form {
+  upload = TestUpload {
     sequences: ">a\nG\n>b\n{longest}\n>c\nG",
     masses: "25.032029\n702164.410565",
     more: [("fixed_modifications", "G-50")],
@@ -297,7 +298,7 @@ test "a row that a negative shift makes longer than an email is still sent whole
   with_settings([small_emails], () => {
     ann = sign_up("ann")
     since = checkpoint()
-    expect submit(ann, "gel", form).status() == 201
+    expect submit(ann, "gel", upload).status() == 201
     expect delivered(ann, "gel") == "sent"
     expect files_mailed(since) == three_parts
     for at, email in since.outgoing_calls("MAIL") {
@@ -386,7 +387,7 @@ fn fail_to_mail(client: TestClient, email: Email, trouble: scenarios.PeerRespons
     :later_part => {}
     :only_part => expect submit(client, "gel").status() == 201
     :failure => {
-      expect submit(client, "gel", Form { masses: "1162.62\n".repeat(2_000) }).status() == 201
+      expect submit(client, "gel", TestUpload { masses: "1162.62\n".repeat(2_000) }).status() == 201
       expect finished(client, "gel").text_at("status") == "failed"
     }
     :from_earlier_release => {
@@ -464,7 +465,7 @@ test "digests from before there were modifications are emailed as they would hav
     start(["RELEASE=searching"])
     expect submit(ann, "done").status() == 201
     expect becomes_true(1m, () => scenarios.count_files_containing("albumin,1,3,12,") == 2)
-    earlier_release.upgrade_while_waiting(ann, "waiting", Form {})
+    earlier_release.upgrade_while_waiting(ann, "waiting", TestUpload {})
 
     for name in ["done", "waiting"] {
       expect delivered(ann, name) == "sent"
@@ -505,8 +506,8 @@ test "researchers who submit together are each mailed only their own results" wi
     since = checkpoint()
     clients = names.map(name => sign_up(name, lab: "{name}.example"))
     simulate(only: [], () => tasks.each_index(3, at => {
-      form = Form { sequences: ">secret{at}\nLVNELTEFAK" }
-      expect submit(clients[at], "gel", form).status() == 201
+      upload = TestUpload { sequences: ">secret{at}\nLVNELTEFAK" }
+      expect submit(clients[at], "gel", upload).status() == 201
       expect delivered(clients[at], "gel") == "sent"
     }))
 
@@ -522,16 +523,16 @@ test "whatever fails, an accepted digest is emailed whole, and any copy has the 
   set_time_limit(10m)
   with_settings([small_emails], () => {
     ann = sign_up("ann")
-    form = Form { masses: "1162.62\n".repeat(500) }
+    upload = TestUpload { masses: "1162.62\n".repeat(500) }
     since = checkpoint()
     reply = simulate(() => {
-      first_try = submit(ann, "gel", form)
+      first_try = submit(ann, "gel", upload)
       wait(2s)  // The server digests it, and sends both emails.
       first_try
     })
 
     // A client that wasn't told that it was accepted sends it again.
-    if reply.end is not :status(201) { expect submit(ann, "gel", form).status() is 200 | 201 }
+    if reply.end is not :status(201) { expect submit(ann, "gel", upload).status() is 200 | 201 }
     expect delivered(ann, "gel") == "sent"
 
     var rows = 0, ids = Set<Text>()

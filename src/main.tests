@@ -3,7 +3,7 @@ import server/access_test { Customer }
 import server/request_search
 import server/scenarios { anonymous }
 import server/two_worlds
-import ./scenes { Form, log_in, sign_up, submit, with_server }
+import ./scenes { TestUpload, log_in, sign_up, submit, with_server }
 
 test "a new researcher has no digests, and a stranger can't list any" with scenarios {
   with_server(() => {
@@ -15,7 +15,7 @@ test "a new researcher has no digests, and a stranger can't list any" with scena
 // The next two tests find each route by themselves, starting from this researcher.
 fn set_up_researcher(name: Str) -> Customer {
   (owner, spare) = (sign_up(name), log_in(name))
-  _ = submit(owner, "gel-of-{name}", Form { sequences: ">{name}\nMRLVNELTEFAK" })
+  _ = submit(owner, "gel-of-{name}", TestUpload { sequences: ">{name}\nMRLVNELTEFAK" })
   _ = scenes.delivered(owner, "gel-of-{name}")
   Customer { people: [owner], leavers: [(spare, spare.new_request("POST", "/logout", ""))] }
 }

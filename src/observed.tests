@@ -1,5 +1,5 @@
 import server/scenarios { TestClient }
-import ./scenes { Form, finished, one_protein, sign_up, submit, with_server }
+import ./scenes { TestUpload, finished, one_protein, sign_up, submit, with_server }
 
 fn rounded(attodaltons: i128) -> Int { Attodaltons(attodaltons).rounded() }
 
@@ -14,23 +14,23 @@ test "whole microdaltons are left as they are" (mass: Int) {
 
 // The rest send long masses through the server.
 
-fn observing(masses: Str) -> Form { one_protein("LVNELTEFAK", masses) }
+fn observing(masses: Str) -> TestUpload { one_protein("LVNELTEFAK", masses) }
 
 const peptide = "a,1,1,10,LVNELTEFAK,0,1162623389"
 
-// Submits the form under this name, and returns the rows of its results.
-fn rows_for(client: TestClient, name: Str, form: Form) -> List<Text> {
-  expect submit(client, name, form).status() == 201
+// Submits the upload under this name, and returns the rows of its results.
+fn rows_for(client: TestClient, name: Str, upload: TestUpload) -> List<Text> {
+  expect submit(client, name, upload).status() == 201
   _ = finished(client, name)
   client.get("/digests/{name}/matches").body.lines()[1..].map(row => Text(row))
 }
 
 test "a long mass is rounded in its row, but not in its file or to tell a repeat" with scenarios {
   with_server(() => {
-    (ann, form) = (sign_up("ann"), observing("1162.62000049 500.123456789"))
-    expect rows_for(ann, "gel", form) == ["{peptide},1,1162620000,-3389,-2.915"]
-    expect ann.get("/digests/gel/masses").body == form.masses
-    expect submit(ann, "gel", form).status() == 200
+    (ann, upload) = (sign_up("ann"), observing("1162.62000049 500.123456789"))
+    expect rows_for(ann, "gel", upload) == ["{peptide},1,1162620000,-3389,-2.915"]
+    expect ann.get("/digests/gel/masses").body == upload.masses
+    expect submit(ann, "gel", upload).status() == 200
     expect submit(ann, "gel", observing("1162.62 500.123457")).status() == 409
   })
 }
@@ -61,16 +61,16 @@ test "a long mass matches a modified peptide's MH+" with scenarios {
 test "a match is decided on the mass as it's written" with scenarios {
   with_server(() => {
     ann = sign_up("ann")
-    form = Form { ..observing("1162.6233891 1162.623389"), tolerance_ppm: "0" }
-    expect rows_for(ann, "exact", form) == ["{peptide},2,1162623389,0,0.000"]
+    upload = TestUpload { ..observing("1162.6233891 1162.623389"), tolerance_ppm: "0" }
+    expect rows_for(ann, "exact", upload) == ["{peptide},2,1162623389,0,0.000"]
 
     // 20 ppm is 23,252.46778 microdaltons, so the first is too far, though it rounds to 23,252.
     masses = "1162.646641467780001 1162.64664146778"
-    expect rows_for(ann, "out", Form { ..observing(masses), tolerance_ppm: "20" })
+    expect rows_for(ann, "out", TestUpload { ..observing(masses), tolerance_ppm: "20" })
       == ["{peptide},2,1162646641,23252,20.000"]
 
     // 3 ppm is 3,487.870167, so the first is within it, though it rounds to the second.
-    expect rows_for(ann, "in", Form {
+    expect rows_for(ann, "in", TestUpload {
       ..observing("1162.626876870167 1162.626877"),
       tolerance_ppm: "3",
     }) == ["{peptide},1,1162626877,3488,3.000"]
@@ -89,7 +89,7 @@ test "the eighteenth decimal can decide a match, or how a mass is rounded" with 
   with_server(() => {
     ann = sign_up("ann")
     masses = "1162.623389000000000001 1162.623388999999999999 1162.62338900000000000000"
-    expect rows_for(ann, "exact", Form { ..observing(masses), tolerance_ppm: "0" })
+    expect rows_for(ann, "exact", TestUpload { ..observing(masses), tolerance_ppm: "0" })
       == ["{peptide},3,1162623389,0,0.000"]
     expect rows_for(ann, "halves", observing("1162.623388500000000001 1162.6233885"))
       == ["{peptide},2,1162623388,-1,-0.001", "{peptide},1,1162623389,0,0.000"]
@@ -111,10 +111,14 @@ test "a mass that's too long or out of range is refused, with its line and the l
       expect reply.text_at("message").starts_with("masses: line 2: ") and reply.contains(limit)
     }
 
-    reply = submit(ann, "gel", Form { more: [("fixed_modifications", "C+57.0214641")] })
+    reply = submit(ann, "gel", TestUpload { more: [("fixed_modifications", "C+57.0214641")] })
     expect reply.status() == 400 and reply.text_at("field") == "fixed_modifications"
     expect ann.get("/digests").int_at("digests.size") == 0
-    extremes = Form { ..observing("0.000001 999999.999999999999999999"), tolerance_ppm: "100000" }
+    extremes = TestUpload {
+      ..observing("0.000001 999999.999999999999999999"),
+      tolerance_ppm: "100000",
+    }
+
     expect rows_for(ann, "gel", extremes).is_empty()
   })
 }

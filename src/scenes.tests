@@ -29,8 +29,8 @@ pub fn mailed_code(email: Str) -> Text {
 }
 
 pub fn join(email: Str, code: Str) -> Reply {
-  form = json.object().put("email", email).put("password", "a long password").put("code", code)
-  anonymous().post("/join", form.finish())
+  body = json.object().put("email", email).put("password", "a long password").put("code", code)
+  anonymous().post("/join", body.finish())
 }
 
 // Their address is NAME@LAB.
@@ -40,12 +40,12 @@ pub fn sign_up(name: Str, lab: Str = "example.com") -> TestClient {
 }
 
 pub fn log_in(name: Str) -> TestClient {
-  form = json.object().put("email", "{name}@example.com").put("password", "a long password")
-  as_user(name).with_login(anonymous().post("/login", form.finish()))
+  body = json.object().put("email", "{name}@example.com").put("password", "a long password")
+  as_user(name).with_login(anonymous().post("/login", body.finish()))
 }
 
 // By default, LVNELTEFAK matches the first mass, and nothing matches the second.
-pub data Form {
+pub data TestUpload {
   sequences: Text = ">albumin\nMRLVNELTEFAKAXK\n",
   masses: Text = "1162.62\n500\n",
   missed_cleavages: Text = "1",
@@ -54,12 +54,12 @@ pub data Form {
 }
 
 pub fn put_parts(client: TestClient, name: Str, parts: [multipart.Part]) -> Reply {
-  encoded = multipart.encode(parts) catch _ { panic("the test's form is valid") }
+  encoded = multipart.encode(parts) catch _ { panic("the test's upload is valid") }
   client.with_header("content-type", encoded.content_type)
     .call_with_bytes("PUT", "/digests/{name}", encoded.body)
 }
 
-pub fn Form.parts(self) -> List<multipart.Part> {
+pub fn TestUpload.parts(self) -> List<multipart.Part> {
   var parts: List<multipart.Part> = [
     :file("sequences", "proteins.fasta", "text/plain", @sequences),
     :file("masses", "masses.txt", "text/plain", @masses),
@@ -71,13 +71,13 @@ pub fn Form.parts(self) -> List<multipart.Part> {
   parts
 }
 
-pub fn submit(client: TestClient, name: Str, form: Form = Form {}) -> Reply {
-  put_parts(client, name, form.parts())
+pub fn submit(client: TestClient, name: Str, upload: TestUpload = TestUpload {}) -> Reply {
+  put_parts(client, name, upload.parts())
 }
 
-// A form with one protein, named a, and no missed cleavages. Spaces separate the masses.
-pub fn one_protein(sequence: Str, masses: Str, more: [(Text, Text)] = []) -> Form {
-  Form {
+// An upload with one protein, named a, and no missed cleavages. Spaces separate the masses.
+pub fn one_protein(sequence: Str, masses: Str, more: [(Text, Text)] = []) -> TestUpload {
+  TestUpload {
     sequences: ">a\n{sequence}",
     masses: masses.replace(" ", "\n"),
     missed_cleavages: "0",
@@ -88,7 +88,7 @@ pub fn one_protein(sequence: Str, masses: Str, more: [(Text, Text)] = []) -> For
 // The header of a search that has a modification or an ion.
 pub const wide_header = "protein,protein_number,start,end,peptide,missed_cleavages,mass_uda,observation_number,observed_uda,error_uda,error_ppm,modifications,expected_uda\r\n"
 
-// The one match of the default form.
+// The one match of the default upload.
 pub const albumin_row = "albumin,1,3,12,LVNELTEFAK,0,1162623389,1,1162620000,-3389,-2.915\r\n"
 
 // Waits until the digest is done or has failed, and returns what the server says of it.

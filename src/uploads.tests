@@ -27,17 +27,17 @@ fn Sent.part(self) -> multipart.Part {
   if @is_file { :file(@field.name, "a.txt", "text/plain", text) } else { :field(@field.name, text) }
 }
 
-// Returns what would be searched, or none if the form is refused.
+// Returns what would be searched, or none if the upload is refused.
 fn search_for(sent: [Sent]) -> (List<u8>, List<u8>, search.Settings)? {
   encoded = multipart.encode(sent.map(it => it.part()))
-  form = multipart.read_with_files(encoded.content_type, encoded.body)
-  upload = read(form) catch error.Error { status: 400, .. } { return none }
+  body = multipart.read_with_files(encoded.content_type, encoded.body)
+  upload = read(body) catch error.Error { status: 400, .. } { return none }
   (copy upload.sequences, copy upload.masses, upload.settings)
 }
 
 type FewFields = List<Sent> where it.size <= 2
 
-test "a form is refused, or else each of its fields makes a difference to the search" (
+test "an upload is refused, or else each of its fields makes a difference to the search" (
   before: FewFields,
   after: FewFields,
 ) {
