@@ -2,7 +2,8 @@ import server/scenarios {
   TestClient, becomes_true, checkpoint, count_files_containing, kill, set_disk_fault, start, wait,
 }
 import ./earlier_release { upgrade_while_waiting, with_releases }
-import ./scenes { TestUpload, delivered, finished, sign_up, submit, with_server, with_settings }
+import ./samples { TestUpload, albumin_row, many_matches, with_sequences }
+import ./scenes { delivered, finished, sign_up, submit, with_server, with_settings }
 
 test "a digest is done in the background, and its results can be downloaded" with scenarios {
   with_server(() => {
@@ -12,7 +13,7 @@ test "a digest is done in the background, and its results can be downloaded" wit
     expect reply.text_at("status") == "done"
     expect reply.json_at("counts")
       == `{"proteins":1,"peptides":5,"ambiguous_peptides":2,"matches":1}`
-    expect ann.get("/digests/gel/matches").body == search.plain_header + scenes.albumin_row
+    expect ann.get("/digests/gel/matches").body == search.plain_header + albumin_row
     expect sign_up("bo").get("/digests/gel/matches").status() == 404
   })
 }
@@ -71,15 +72,12 @@ test "each digest is searched with its own settings, even after a restart" with 
   })
 }
 
-// Each of its 100 masses matches, which takes about 7,000 bytes.
-fn many_matches() -> TestUpload { TestUpload { masses: "1162.62\n".repeat(100) } }
-
 test "a digest fails if its results are too large, or there's no room for them" with scenarios {
   (setting, failure) =
     each(("MAX_RESULTS_BYTES=5000", "too_many_matches"), ("QUOTA_BYTES=5000", "over_quota"))
   with_settings([setting], () => {
     ann = sign_up("ann")
-    expect submit(ann, "gel", many_matches()).status() == 201
+    expect submit(ann, "gel", many_matches(100)).status() == 201
     reply = finished(ann, "gel")
     expect reply.text_at("status") == "failed" and reply.text_at("failure") == failure
     expect ann.get("/digests/gel/matches").status() == 409
@@ -251,8 +249,7 @@ test "a waiting digest that an upgrade makes unreadable fails, and its researche
     (">first\nGGK\n;second\nLVNELTEFAK", "line 3: a header has to begin with >"),
   )
   with_releases([], () => {
-    (ann, upload) =
-      (sign_up("ann"), TestUpload { sequences, masses: "1162.623389", missed_cleavages: "0" })
+    (ann, upload) = (sign_up("ann"), with_sequences(sequences))
     since = checkpoint()
     upgrade_while_waiting(ann, "gel", upload)
     reply = finished(ann, "gel")
@@ -274,12 +271,7 @@ test "a waiting digest that an upgrade makes unreadable fails, and its researche
 
 test "a digest that had finished keeps its results, though its file would now be refused"
     with scenarios {
-  upload = TestUpload {
-    sequences: ">first\nGGK\n;second\nLVNELTEFAK",
-    masses: "1162.623389",
-    missed_cleavages: "0",
-  }
-
+  upload = with_sequences(">first / GGK / ;second / LVNELTEFAK")
   with_releases([], () => {
     ann = sign_up("ann")
     start(["RELEASE=searching"])
@@ -298,7 +290,7 @@ test "a digest that had finished keeps its results, though its file would now be
 
 table SequenceLine | text: Str {
   protein          | ">p\nLVNELTEFAK"
-  many_matches     | ">p\n{"LVNELTEFAK".repeat(8)}\n>q\nK"
+  repeated_peptide | ">p\n{"LVNELTEFAK".repeat(8)}\n>q\nK"
   header           | ">q"
   pir_header       | ">P1;q"
   residues         | "GGK"
@@ -325,7 +317,7 @@ test "whatever an earlier release accepted comes out as it would if it were uplo
     masses: mass_lines.map(line => line.text).join("\n"),
   }
 
-  // The results of `many_matches` are too large, and mustn't hide a mistake that follows them.
+  // The results of `repeated_peptide` are too large, and mustn't hide a mistake that follows them.
   with_releases(["MAX_RESULTS_BYTES=1000"], () => {
     ann = sign_up("ann")
     since = checkpoint()
@@ -362,12 +354,12 @@ test "whatever fails in the server, only an unreadable digest fails as one, and 
     expect delivered(ann, "bad") == "sent" and delivered(ann, "good") == "sent"
     expect ann.get("/digests/bad").text_at("failure") == "unreadable_upload"
     expect since.outgoing_calls("MAIL").any(email => email.contains("masses: line 2: "))
-    expect ann.get("/digests/good/matches").body == search.plain_header + scenes.albumin_row
+    expect ann.get("/digests/good/matches").body == search.plain_header + albumin_row
   })
 }
 
 test "a mistake isn't hidden by too many matches before it" {
-  sequences = SequenceLine.many_matches.text + "\n2"
+  sequences = SequenceLine.repeated_peptide.text + "\n2"
   settings = search.Settings { missed_cleavages: 0, tolerance: 10 }
   inputs = Inputs { sequences: copy sequences.bytes, masses: concat(["1162.62"]), settings }
   expect check_and_search(inputs, 0) fails Failure.unreadable_upload(

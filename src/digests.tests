@@ -3,9 +3,8 @@ import server/scenarios {
   TestClient, anonymous, becomes_true, checkpoint, consistently, count_files_containing, day, kill,
   set_peer, start, wait,
 }
-import ./scenes {
-  TestUpload, put_parts, sign_up, submit, with_server, with_settings, delivered, finished,
-}
+import ./samples { TestUpload, observing, with_sequences }
+import ./scenes { delivered, finished, put_parts, sign_up, submit, with_server, with_settings }
 
 test "a digest is saved with its settings, for its researcher alone" with scenarios {
   with_server(() => {
@@ -220,7 +219,7 @@ test "an unknown field is named before any other mistake in the upload's fields"
 
 test "a file that's also sent as text is refused, whichever comes first" with scenarios {
   with_server(() => {
-    (ann, upload) = (sign_up("ann"), scenes.one_protein("LVNELTEFAK", "500"))
+    (ann, upload) = (sign_up("ann"), observing("500"))
     for (field, filled) in [("masses", "1162.62"), ("sequences", ">b\nGGK")] {
       for text in [filled, ""] {
         for at in [0, upload.parts().size] {
@@ -237,7 +236,7 @@ test "a file that's also sent as text is refused, whichever comes first" with sc
 test "an upload that's sent again with more masses as text isn't taken for a repeat"
     with scenarios {
   with_server(() => {
-    (ann, upload) = (sign_up("ann"), scenes.one_protein("LVNELTEFAK", "500"))
+    (ann, upload) = (sign_up("ann"), observing("500"))
     expect submit(ann, "gel", upload).status() == 201
     expect delivered(ann, "gel") == "sent"
     shown = ann.get("/digests/gel").body
@@ -328,21 +327,16 @@ test "a digest never gets the results of a deleted one that had its name" with s
   })
 }
 
-// A / separates the lines. Only LVNELTEFAK matches.
-fn upload_of(lines: Str) -> TestUpload {
-  TestUpload { sequences: lines.replace(" / ", "\n"), masses: "1162.623389", missed_cleavages: "0" }
-}
-
 // Returns why the sequences are refused.
 fn refusal_of(client: TestClient, lines: Str) -> Text {
-  reply = submit(client, "gel", upload_of(lines))
+  reply = submit(client, "gel", with_sequences(lines))
   expect refused_field(reply) == "sequences"
   expect client.get("/digests/gel").status() == 404
   reply.text_at("message")
 }
 
 fn rows_for(client: TestClient, lines: Str) -> List<Text> {
-  expect submit(client, "gel", upload_of(lines)).status() == 201
+  expect submit(client, "gel", with_sequences(lines)).status() == 201
   _ = finished(client, "gel")
   client.get("/digests/gel/matches").body.lines()[1..].map(row => Text(row))
 }

@@ -18,7 +18,8 @@ import ./accounts
 import ./deployment
 import ./digesting
 import ./main
-import ./scenes { TestUpload, submit }
+import ./samples { TestUpload }
+import ./scenes { submit }
 import ./state { Digest, database }
 import ./uploads { Upload }
 

@@ -1,7 +1,8 @@
 // Searches for ions and modified peptides, through the server.
 import server/scenarios { TestClient }
 import ./search
-import ./scenes { TestUpload, finished, one_protein, sign_up, submit, wide_header, with_server }
+import ./samples { TestUpload, albumin_row, alkylated, one_protein, wide_header }
+import ./scenes { finished, sign_up, submit, with_server }
 
 // Submits the upload under this name, and returns the rows of its results.
 fn rows_for(client: TestClient, name: Str, upload: TestUpload) -> List<Text> {
@@ -21,8 +22,6 @@ test "the tolerance and the errors are measured from the mass of MH+" with scena
     expect ann.get("/digests/gel").text_at("ion") == "MH+"
   })
 }
-
-const alkylated: List<(Text, Text)> = [("ion", "MH+"), ("fixed_modifications", "C+57.021464")]
 
 test "an alkylated peptide's MH+ only matches if the upload says so" with scenarios {
   with_server(() => {
@@ -162,6 +161,6 @@ test "without modifications or an ion, the limit adds no columns" with scenarios
     ann = sign_up("ann")
     expect submit(ann, "gel", TestUpload { more: fields("neutral", "", "", "3") }).status() == 201
     _ = finished(ann, "gel")
-    expect ann.get("/digests/gel/matches").body == search.plain_header + scenes.albumin_row
+    expect ann.get("/digests/gel/matches").body == search.plain_header + albumin_row
   })
 }

@@ -4,9 +4,8 @@ import server/scenarios {
   move_clock, power_loss, send_sigterm, set_disk_fault, set_peer, start, wait,
 }
 import ./earlier_release { with_releases }
-import ./scenes {
-  TestUpload, albumin_row, delivered, finished, sign_up, submit, with_server, with_settings,
-}
+import ./samples { TestUpload, albumin_row, many_matches, one_protein, wide_header }
+import ./scenes { delivered, finished, sign_up, submit, with_server, with_settings }
 
 // The fake relay decodes an attachment, puts it after the text, and changes each CR LF to LF.
 fn attachment(email: OutgoingCall, file_name: Str) -> Text {
@@ -50,7 +49,7 @@ test "an email gives the digest's own settings and counts" with scenarios {
 }
 
 test "an email gives the digest's modifications, and has them in its rows" with scenarios {
-  upload = scenes.one_protein("CMWCK", "799.281539", [
+  upload = one_protein("CMWCK", "799.281539", [
     ("fixed_modifications", "C+57.021464"),
     ("variable_modifications", "M+15.994915,YTS-1"),
     ("max_variable_modifications", "3"),
@@ -70,7 +69,7 @@ test "an email gives the digest's modifications, and has them in its rows" with 
       """)
     expect email.body.contains("is that plus the row's modifications, and is neutral.")
     expect attachment(email, "gel.csv")
-      == scenes.wide_header
+      == wide_header
         + "a,1,1,5,CMWCK,0,669243696,1,799281539,0,0.000,2xC+57.021464 1xM+15.994915,799281539\r\n"
   })
 }
@@ -108,7 +107,7 @@ test "a digest that matches nothing, or fails, is emailed too" with scenarios {
     since = checkpoint()
     expect submit(ann, "blank", TestUpload { masses: "500" }).status() == 201
     expect delivered(ann, "blank") == "sent"
-    expect submit(ann, "wide", TestUpload { masses: "1162.62\n".repeat(100) }).status() == 201
+    expect submit(ann, "wide", many_matches(100)).status() == 201
     expect delivered(ann, "wide") == "sent"
 
     [blank, wide] = since.outgoing_calls("MAIL ann@example.com") else panic("there weren't two")
@@ -120,7 +119,7 @@ test "a digest that matches nothing, or fails, is emailed too" with scenarios {
 
 test "a researcher who does as an over-quota email says gets their results" with scenarios {
   with_settings(["QUOTA_BYTES=10000"], () => {
-    (ann, upload) = (sign_up("ann"), TestUpload { masses: "1162.62\n".repeat(100) })
+    (ann, upload) = (sign_up("ann"), many_matches(100))
     expect submit(ann, "old", TestUpload { sequences: ">p\n{"A".repeat(4_000)}" }).status() == 201
     expect delivered(ann, "old") == "sent"
     since = checkpoint()
@@ -145,7 +144,7 @@ const small_emails = "MAX_ATTACHMENT_BYTES=30000"
 
 test "large results are split over several emails, and no match is left out" with scenarios {
   (ion, mass, header) =
-    each(("neutral", "1162.62", search.plain_header), ("MH+", "1163.63", scenes.wide_header))
+    each(("neutral", "1162.62", search.plain_header), ("MH+", "1163.63", wide_header))
   upload = TestUpload { masses: "{mass}\n".repeat(1_000), more: [("ion", ion)] }
   with_settings([small_emails], () => {
     ann = sign_up("ann")
@@ -203,7 +202,7 @@ const three_parts: List<Text> = ["gel-part1.csv", "gel-part2.csv", "gel-part3.cs
 fn mail_some_parts(client: TestClient, count: Int) {
   since = checkpoint()
   set_peer("smtp", :slow(5s))
-  expect submit(client, "gel", TestUpload { masses: "1162.62\n".repeat(1_000) }).status() == 201
+  expect submit(client, "gel", many_matches(1_000)).status() == 201
   expect becomes_true(5m, () => files_mailed(since).size == count)
 }
 
@@ -302,7 +301,7 @@ test "a row that a negative shift makes longer than an email is still sent whole
     expect delivered(ann, "gel") == "sent"
     expect files_mailed(since) == three_parts
     for at, email in since.outgoing_calls("MAIL") {
-      expect attachment(email, three_parts[at]) == "{scenes.wide_header}{rows[at]}\r\n"
+      expect attachment(email, three_parts[at]) == "{wide_header}{rows[at]}\r\n"
     }
   })
 }
@@ -387,7 +386,7 @@ fn fail_to_mail(client: TestClient, email: Email, trouble: scenarios.PeerRespons
     :later_part => {}
     :only_part => expect submit(client, "gel").status() == 201
     :failure => {
-      expect submit(client, "gel", TestUpload { masses: "1162.62\n".repeat(2_000) }).status() == 201
+      expect submit(client, "gel", many_matches(2_000)).status() == 201
       expect finished(client, "gel").text_at("status") == "failed"
     }
     :from_earlier_release => {
@@ -523,7 +522,7 @@ test "whatever fails, an accepted digest is emailed whole, and any copy has the 
   set_time_limit(10m)
   with_settings([small_emails], () => {
     ann = sign_up("ann")
-    upload = TestUpload { masses: "1162.62\n".repeat(500) }
+    upload = many_matches(500)
     since = checkpoint()
     reply = simulate(() => {
       first_try = submit(ann, "gel", upload)

@@ -3,7 +3,8 @@ import server/access_test { Customer }
 import server/request_search
 import server/scenarios { anonymous }
 import server/two_worlds
-import ./scenes { TestUpload, log_in, sign_up, submit, with_server }
+import ./samples { TestUpload }
+import ./scenes { log_in, sign_up, submit, with_server }
 
 test "a new researcher has no digests, and a stranger can't list any" with scenarios {
   with_server(() => {

@@ -1,20 +1,20 @@
 import decimal
+import ./samples { microdaltons }
 
 fn refusal(file: Str) -> Text {
   _ = read(file) catch e { return e.public_message() }
   "it was read"
 }
 
-fn whole(microdaltons: [Int]) -> List<Attodaltons> { microdaltons.map(observed.from_microdaltons) }
-
 test "daltons are read exactly" {
   expect read("799.359964\n0.000001\n1000000\n57.1")
-    == whole([799_359_964, 1, 1_000_000_000_000, 57_100_000])
-  expect read("\u{feff}# spot 4\r\n\r\n 2.5 \r\n2.5\r\n") == whole([2_500_000, 2_500_000])
+    == microdaltons([799_359_964, 1, 1_000_000_000_000, 57_100_000])
+  expect read("\u{feff}# spot 4\r\n\r\n 2.5 \r\n2.5\r\n") == microdaltons([2_500_000, 2_500_000])
 }
 
 test "a comment ends at a lone CR" {
-  expect read("# spot 1\r1\r2\r" + "# spot 2\n3\n") == whole([1_000_000, 2_000_000, 3_000_000])
+  expect read("# spot 1\r1\r2\r" + "# spot 2\n3\n")
+    == microdaltons([1_000_000, 2_000_000, 3_000_000])
 }
 
 test "a mass has up to 18 decimals once its exponent is applied, and then any zeros" {

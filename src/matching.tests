@@ -1,6 +1,8 @@
+import ./samples { microdaltons }
+
 // Returns the places in `masses` of those that match.
 fn matches(masses: [Int], mass: Int, tolerance: Tolerance) -> List<Int> {
-  exact_matches(masses.map(observed.from_microdaltons), mass, tolerance)
+  exact_matches(microdaltons(masses), mass, tolerance)
 }
 
 fn exact_matches(masses: [Attodaltons], mass: Int, tolerance: Tolerance) -> List<Int> {

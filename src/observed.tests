@@ -1,5 +1,6 @@
 import server/scenarios { TestClient }
-import ./scenes { TestUpload, finished, one_protein, sign_up, submit, with_server }
+import ./samples { TestUpload, alkylated, observing, one_protein }
+import ./scenes { finished, sign_up, submit, with_server }
 
 fn rounded(attodaltons: i128) -> Int { Attodaltons(attodaltons).rounded() }
 
@@ -13,8 +14,6 @@ test "whole microdaltons are left as they are" (mass: Int) {
 }
 
 // The rest send long masses through the server.
-
-fn observing(masses: Str) -> TestUpload { one_protein("LVNELTEFAK", masses) }
 
 const peptide = "a,1,1,10,LVNELTEFAK,0,1162623389"
 
@@ -51,10 +50,12 @@ test "rows are in order of their rounded masses, and each mass keeps its own" wi
 }
 
 test "a long mass matches a modified peptide's MH+" with scenarios {
-  more: List<(Text, Text)> = [("ion", "MH+"), ("fixed_modifications", "C+57.021464")]
   with_server(() => {
-    expect rows_for(sign_up("ann"), "gel", one_protein("YICDNQDTISSK", "1443.6419677734375", more))
-      == ["a,1,1,12,YICDNQDTISSK,0,1385613295,1,1443641968,-67,-0.046,1xC+57.021464,1443642035"]
+    expect rows_for(
+      sign_up("ann"),
+      "gel",
+      one_protein("YICDNQDTISSK", "1443.6419677734375", alkylated),
+    ) == ["a,1,1,12,YICDNQDTISSK,0,1385613295,1,1443641968,-67,-0.046,1xC+57.021464,1443642035"]
   })
 }
 

@@ -6,6 +6,7 @@ import server/scenarios {
   mail_relay_address,
 }
 import ./main
+import ./samples { TestUpload }
 
 pub fn settings_with(extra: [Str]) -> List<Text> {
   var settings: List<Text> = ["SMTP={mail_relay_address("smtp")}", "MAIL_FROM=digests@example.org"]
@@ -44,52 +45,15 @@ pub fn log_in(name: Str) -> TestClient {
   as_user(name).with_login(anonymous().post("/login", body.finish()))
 }
 
-// By default, LVNELTEFAK matches the first mass, and nothing matches the second.
-pub data TestUpload {
-  sequences: Text = ">albumin\nMRLVNELTEFAKAXK\n",
-  masses: Text = "1162.62\n500\n",
-  missed_cleavages: Text = "1",
-  tolerance_ppm: Text = "10",
-  more: List<(Text, Text)> = [],  // other fields, and their values
-}
-
 pub fn put_parts(client: TestClient, name: Str, parts: [multipart.Part]) -> Reply {
   encoded = multipart.encode(parts) catch _ { panic("the test's upload is valid") }
   client.with_header("content-type", encoded.content_type)
     .call_with_bytes("PUT", "/digests/{name}", encoded.body)
 }
 
-pub fn TestUpload.parts(self) -> List<multipart.Part> {
-  var parts: List<multipart.Part> = [
-    :file("sequences", "proteins.fasta", "text/plain", @sequences),
-    :file("masses", "masses.txt", "text/plain", @masses),
-    :field("missed_cleavages", @missed_cleavages),
-    :field("tolerance_ppm", @tolerance_ppm),
-  ]
-
-  for (field, value) in @more { parts.push(:field(field, value)) }
-  parts
-}
-
 pub fn submit(client: TestClient, name: Str, upload: TestUpload = TestUpload {}) -> Reply {
   put_parts(client, name, upload.parts())
 }
-
-// An upload with one protein, named a, and no missed cleavages. Spaces separate the masses.
-pub fn one_protein(sequence: Str, masses: Str, more: [(Text, Text)] = []) -> TestUpload {
-  TestUpload {
-    sequences: ">a\n{sequence}",
-    masses: masses.replace(" ", "\n"),
-    missed_cleavages: "0",
-    more,
-  }
-}
-
-// The header of a search that has a modification or an ion.
-pub const wide_header = "protein,protein_number,start,end,peptide,missed_cleavages,mass_uda,observation_number,observed_uda,error_uda,error_ppm,modifications,expected_uda\r\n"
-
-// The one match of the default upload.
-pub const albumin_row = "albumin,1,3,12,LVNELTEFAK,0,1162623389,1,1162620000,-3389,-2.915\r\n"
 
 // Waits until the digest is done or has failed, and returns what the server says of it.
 pub fn finished(client: TestClient, name: Str) -> Reply {

@@ -1,9 +1,8 @@
 import random
 import ./modifications { Modification, Shift }
+import ./samples { microdaltons }
 
 const roomy = 1 << 30
-
-fn microdaltons(masses: [Int]) -> List<Attodaltons> { masses.map(observed.from_microdaltons) }
 
 fn rows_of(results: Results, settings: Settings = exact) -> List<Text> {
   rows = results.csv.strip_prefix(settings.header()) else panic("it starts with the header")
