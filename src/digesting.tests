@@ -2,8 +2,10 @@ import server/scenarios {
   TestClient, becomes_true, checkpoint, count_files_containing, kill, set_disk_fault, start, wait,
 }
 import ./earlier_release { upgrade_while_waiting, with_releases }
-import ./samples { TestUpload, albumin_row, many_matches, with_sequences }
-import ./scenes { delivered, finished, sign_up, submit, with_server, with_settings }
+import ./samples { TestUpload, albumin_row, many_matches, plain_header, with_sequences }
+import ./scenes {
+  delivered, emails_to, finished, only_email, sign_up, submit, with_server, with_settings,
+}
 
 test "a digest is done in the background, and its results can be downloaded" with scenarios {
   with_server(() => {
@@ -13,7 +15,7 @@ test "a digest is done in the background, and its results can be downloaded" wit
     expect reply.text_at("status") == "done"
     expect reply.json_at("counts")
       == `{"proteins":1,"peptides":5,"ambiguous_peptides":2,"matches":1}`
-    expect ann.get("/digests/gel/matches").body == search.plain_header + albumin_row
+    expect ann.get("/digests/gel/matches").body == plain_header + albumin_row
     expect sign_up("bo").get("/digests/gel/matches").status() == 404
   })
 }
@@ -259,7 +261,7 @@ test "a waiting digest that an upgrade makes unreadable fails, and its researche
     expect ann.get("/digests/gel/matches").status() == 409
 
     expect delivered(ann, "gel") == "sent"
-    [email] = since.outgoing_calls("MAIL ann@example.com") else panic("there wasn't one email")
+    email = only_email(emails_to(ann, since))
     expect email.header("subject") == "Digest gel failed"
     expect email.contains("sequences: {mistake}") and email.contains("delete this one first")
 
@@ -284,7 +286,7 @@ test "a digest that had finished keeps its results, though its file would now be
     expect ann.get("/digests/gel").text_at("status") == "done"
     expect ann.get("/digests/gel/sequences").body == upload.sequences
     expect ann.get("/digests/gel/matches").body
-      == search.plain_header + "first,1,4,13,LVNELTEFAK,0,1162623389,1,1162623389,0,0.000\r\n"
+      == plain_header + "first,1,4,13,LVNELTEFAK,0,1162623389,1,1162623389,0,0.000\r\n"
   })
 }
 
@@ -323,7 +325,7 @@ test "whatever an earlier release accepted comes out as it would if it were uplo
     since = checkpoint()
     upgrade_while_waiting(ann, "old", upload)
     expect delivered(ann, "old") == "sent"
-    [email] = since.outgoing_calls("MAIL") else panic("there wasn't one email")
+    email = only_email(emails_to(ann, since))
 
     reply = submit(ann, "new", upload)
     if reply.status() == 400 {
@@ -354,7 +356,7 @@ test "whatever fails in the server, only an unreadable digest fails as one, and 
     expect delivered(ann, "bad") == "sent" and delivered(ann, "good") == "sent"
     expect ann.get("/digests/bad").text_at("failure") == "unreadable_upload"
     expect since.outgoing_calls("MAIL").any(email => email.contains("masses: line 2: "))
-    expect ann.get("/digests/good/matches").body == search.plain_header + albumin_row
+    expect ann.get("/digests/good/matches").body == plain_header + albumin_row
   })
 }
 

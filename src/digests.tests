@@ -3,8 +3,11 @@ import server/scenarios {
   TestClient, anonymous, becomes_true, checkpoint, consistently, count_files_containing, day, kill,
   set_peer, start, wait,
 }
-import ./samples { TestUpload, observing, with_sequences }
-import ./scenes { delivered, finished, put_parts, sign_up, submit, with_server, with_settings }
+import ./samples { TestUpload, observing, plain_header, with_sequences }
+import ./scenes {
+  delivered, email_for, finished, put_parts, refused_field, rows_for, sign_up, submit, with_server,
+  with_settings,
+}
 
 test "a digest is saved with its settings, for its researcher alone" with scenarios {
   with_server(() => {
@@ -76,11 +79,6 @@ test "when two uploads race for a name, only one gets it" with scenarios {
     expect statuses.sorted() == [201, 409]
     expect statuses[ann.get("/digests/gel").int_at("missed_cleavages")] == 201
   })
-}
-
-fn refused_field(reply: scenarios.Reply) -> Text {
-  expect reply.status() == 400
-  reply.text_at("field")
 }
 
 test "a bad upload is refused, with the field at fault" with scenarios {
@@ -237,8 +235,7 @@ test "an upload that's sent again with more masses as text isn't taken for a rep
     with scenarios {
   with_server(() => {
     (ann, upload) = (sign_up("ann"), observing("500"))
-    expect submit(ann, "gel", upload).status() == 201
-    expect delivered(ann, "gel") == "sent"
+    _ = email_for(ann, "gel", upload)
     shown = ann.get("/digests/gel").body
 
     with_text = TestUpload { ..upload, more: [("masses", "1162.62")] }
@@ -252,8 +249,7 @@ test "an upload that's sent again with more masses as text isn't taken for a rep
 test "a name may have 80 characters, of every kind that's allowed" with scenarios {
   with_server(() => {
     (ann, name) = (sign_up("ann"), "Az09-_.".pad_end(80, 'n'))
-    expect submit(ann, name).status() == 201
-    expect delivered(ann, name) == "sent"
+    _ = email_for(ann, name)
   })
 }
 
@@ -304,8 +300,7 @@ test "deleting a digest or an account erases the files, and cancels the email" w
 test "the working copies don't outlast the email" with scenarios {
   with_server(() => {
     ann = sign_up("ann")
-    expect submit(ann, "gel").status() == 201
-    expect delivered(ann, "gel") == "sent"
+    _ = email_for(ann, "gel")
     wait(day)
     expect count_files_containing("LVNELTEFAK") == 2  // the upload and the matches
   })
@@ -322,7 +317,7 @@ test "a digest never gets the results of a deleted one that had its name" with s
       expect delivered(ann, "gel") == "sent"
     })
 
-    expect ann.get("/digests/gel/matches").body == search.plain_header
+    expect ann.get("/digests/gel/matches").body == plain_header
     expect since.outgoing_calls("MAIL").count(email => email.contains("gel: 0 matches")) == 1
   })
 }
@@ -335,12 +330,6 @@ fn refusal_of(client: TestClient, lines: Str) -> Text {
   reply.text_at("message")
 }
 
-fn rows_for(client: TestClient, lines: Str) -> List<Text> {
-  expect submit(client, "gel", with_sequences(lines)).status() == 201
-  _ = finished(client, "gel")
-  client.get("/digests/gel/matches").body.lines()[1..].map(row => Text(row))
-}
-
 test "a PIR file is refused, and other names with a ; aren't" with scenarios {
   with_server(() => {
     (ann, reason) = (sign_up("ann"), "this looks like PIR, and has to be converted to FASTA")
@@ -348,7 +337,8 @@ test "a PIR file is refused, and other names with a ; aren't" with scenarios {
       == "sequences: line 1: {reason}"
     expect refusal_of(ann, ">a / GGK / >F1;FRAG / Fragment / LVNELTEFAK*")
       == "sequences: line 3: {reason}"
-    expect rows_for(ann, ">P12345;size=3 / LVNELTEFAK / >AB;1 P1;x / LVNELTEFAK") == [
+    not_pir = with_sequences(">P12345;size=3 / LVNELTEFAK / >AB;1 P1;x / LVNELTEFAK")
+    expect rows_for(ann, "gel", not_pir) == [
       `"P12345;size=3",1,1,10,LVNELTEFAK,0,1162623389,1,1162623389,0,0.000`,
       `"AB;1",2,1,10,LVNELTEFAK,0,1162623389,1,1162623389,0,0.000`,
     ]
@@ -363,6 +353,7 @@ test "a ; line is refused between a protein's residues, and ignored anywhere els
     expect refusal_of(ann, ">first / GGK /  / ;second / ; a note / LVNELTEFAK")
       == "sequences: line 4: {reason}"
     lines = "; made today / >first / ; a note / GGK / ; next one / >second / LVNELTEFAK / ; end"
-    expect rows_for(ann, lines) == ["second,2,1,10,LVNELTEFAK,0,1162623389,1,1162623389,0,0.000"]
+    expect rows_for(ann, "gel", with_sequences(lines))
+      == ["second,2,1,10,LVNELTEFAK,0,1162623389,1,1162623389,0,0.000"]
   })
 }

@@ -11,7 +11,7 @@ import server/private_rows { Private }
 import server/rules
 import server/saved_state
 import server/saved_state_disk
-import server/scenarios { TestClient, mail_relay_address, start }
+import server/scenarios { TestClient, start }
 import server/verbs { Verbs }
 import ./access
 import ./accounts

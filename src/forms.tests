@@ -1,17 +1,7 @@
 // Searches for ions and modified peptides, through the server.
-import server/scenarios { TestClient }
-import ./search
-import ./samples { TestUpload, albumin_row, alkylated, one_protein, wide_header }
-import ./scenes { finished, sign_up, submit, with_server }
-
-// Submits the upload under this name, and returns the rows of its results.
-fn rows_for(client: TestClient, name: Str, upload: TestUpload) -> List<Text> {
-  expect submit(client, name, upload).status() == 201
-  _ = finished(client, name)
-  results = client.get("/digests/{name}/matches").body
-  rows = results.strip_prefix(wide_header) else panic("it has the two extra columns")
-  rows.lines().map(row => Text(row))
-}
+import server/scenarios
+import ./samples { TestUpload, albumin_row, alkylated, one_protein, plain_header }
+import ./scenes { rows_for, sign_up, submit, with_server }
 
 test "the tolerance and the errors are measured from the mass of MH+" with scenarios {
   with_server(() => {
@@ -29,9 +19,7 @@ test "an alkylated peptide's MH+ only matches if the upload says so" with scenar
     expect rows_for(ann, "gel", one_protein("YICDNQDTISSK", "1443.642", alkylated))
       == ["a,1,1,12,YICDNQDTISSK,0,1385613295,1,1443642000,-35,-0.024,1xC+57.021464,1443642035"]
 
-    expect submit(ann, "plain", one_protein("YICDNQDTISSK", "1443.642")).status() == 201
-    _ = finished(ann, "plain")
-    expect ann.get("/digests/plain/matches").body == search.plain_header
+    expect rows_for(ann, "plain", one_protein("YICDNQDTISSK", "1443.642")).is_empty()
   })
 }
 
@@ -159,8 +147,7 @@ test "a repeat has its modifications and their letters in the same order" with s
 test "without modifications or an ion, the limit adds no columns" with scenarios {
   with_server(() => {
     ann = sign_up("ann")
-    expect submit(ann, "gel", TestUpload { more: fields("neutral", "", "", "3") }).status() == 201
-    _ = finished(ann, "gel")
-    expect ann.get("/digests/gel/matches").body == search.plain_header + albumin_row
+    _ = rows_for(ann, "gel", TestUpload { more: fields("neutral", "", "", "3") })
+    expect ann.get("/digests/gel/matches").body == plain_header + albumin_row
   })
 }

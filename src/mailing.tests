@@ -1,17 +1,13 @@
 import tasks
 import server/scenarios {
-  Checkpoint, OutgoingCall, TestClient, becomes_true, checkpoint, consistently, day, kill,
-  move_clock, power_loss, send_sigterm, set_disk_fault, set_peer, start, wait,
+  TestClient, becomes_true, checkpoint, consistently, day, kill, move_clock, power_loss,
+  send_sigterm, set_disk_fault, set_peer, start, wait,
 }
 import ./earlier_release { with_releases }
-import ./samples { TestUpload, albumin_row, many_matches, one_protein, wide_header }
-import ./scenes { delivered, finished, sign_up, submit, with_server, with_settings }
-
-// The fake relay decodes an attachment, puts it after the text, and changes each CR LF to LF.
-fn attachment(email: OutgoingCall, file_name: Str) -> Text {
-  content =
-    email.body.cut_text("filename=\"{file_name}\"\n").1 else panic("{file_name} isn't attached")
-  content.replace("\n", "\r\n")
+import ./samples { TestUpload, albumin_row, many_matches, one_protein, plain_header, wide_header }
+import ./scenes {
+  attachment, attachment_name, delivered, email_for, emails_for, emails_to, files_mailed, finished,
+  only_email, sign_up, submit, with_server, with_settings,
 }
 
 test "the matches are emailed once, to their researcher alone" with scenarios {
@@ -22,10 +18,10 @@ test "the matches are emailed once, to their researcher alone" with scenarios {
     expect delivered(ann, "gel") == "sent"
     expect consistently(1m, () => since.outgoing_calls("MAIL").size == 1)
 
-    [email] = since.outgoing_calls("MAIL ann@example.com") else panic("it went to someone else")
+    email = only_email(emails_to(ann, since))
     expect email.header("subject") == "Digest gel: 1 match"
     expect email.contains("Tolerance: 10 ppm") and email.contains("Peptides: 5")
-    expect attachment(email, "gel.csv") == search.plain_header + albumin_row
+    expect attachment(email, "gel.csv") == plain_header + albumin_row
     expect not since.was_logged("LVNELTEFAK")
   })
 }
@@ -33,11 +29,8 @@ test "the matches are emailed once, to their researcher alone" with scenarios {
 test "an email gives the digest's own settings and counts" with scenarios {
   with_server(() => {
     ann = sign_up("ann")
-    since = checkpoint()
-    expect submit(ann, "gel", TestUpload { missed_cleavages: "2", tolerance_ppm: "2.5" }).status()
-      == 201
-    expect delivered(ann, "gel") == "sent"
-    expect since.outgoing_calls("MAIL ann@example.com")[0].body.contains("""
+    email = email_for(ann, "gel", TestUpload { missed_cleavages: "2", tolerance_ppm: "2.5" })
+    expect email.body.contains("""
       Missed cleavages: at most 2
       Tolerance: 2.5 ppm
       Proteins: 1
@@ -57,10 +50,7 @@ test "an email gives the digest's modifications, and has them in its rows" with 
 
   with_server(() => {
     ann = sign_up("ann")
-    since = checkpoint()
-    expect submit(ann, "gel", upload).status() == 201
-    expect delivered(ann, "gel") == "sent"
-    [email] = since.outgoing_calls("MAIL") else panic("there wasn't one email")
+    email = email_for(ann, "gel", upload)
     expect email.body.contains("""
       Ion: neutral
       Fixed modifications: C+57.021464
@@ -77,13 +67,8 @@ test "an email gives the digest's modifications, and has them in its rows" with 
 test "an email says what its masses are" with scenarios {
   with_server(() => {
     ann = sign_up("ann")
-    since = checkpoint()
-    for at, ion in ["neutral", "MH+"] {
-      expect submit(ann, "gel{at}", TestUpload { more: [("ion", ion)] }).status() == 201
-      expect delivered(ann, "gel{at}") == "sent"
-    }
-
-    [neutral, protonated] = since.outgoing_calls("MAIL") else panic("there weren't two")
+    neutral = email_for(ann, "neutral", TestUpload { more: [("ion", "neutral")] })
+    protonated = email_for(ann, "protonated", TestUpload { more: [("ion", "MH+")] })
     expect neutral.body.contains("Ion: neutral\n") and neutral.body.contains("""
       Positions count from 1. Masses are neutral and monoisotopic, in microdaltons.
       observed_uda is your mass, rounded to the nearest microdalton.
@@ -104,15 +89,10 @@ test "an email says what its masses are" with scenarios {
 test "a digest that matches nothing, or fails, is emailed too" with scenarios {
   with_settings(["MAX_RESULTS_BYTES=1000"], () => {
     ann = sign_up("ann")
-    since = checkpoint()
-    expect submit(ann, "blank", TestUpload { masses: "500" }).status() == 201
-    expect delivered(ann, "blank") == "sent"
-    expect submit(ann, "wide", many_matches(100)).status() == 201
-    expect delivered(ann, "wide") == "sent"
-
-    [blank, wide] = since.outgoing_calls("MAIL ann@example.com") else panic("there weren't two")
+    blank = email_for(ann, "blank", TestUpload { masses: "500" })
+    wide = email_for(ann, "wide", many_matches(100))
     expect blank.header("subject") == "Digest blank: 0 matches"
-    expect attachment(blank, "blank.csv") == search.plain_header
+    expect attachment(blank, "blank.csv") == plain_header
     expect wide.header("subject") == "Digest wide failed" and wide.contains("too many matches")
   })
 }
@@ -120,12 +100,8 @@ test "a digest that matches nothing, or fails, is emailed too" with scenarios {
 test "a researcher who does as an over-quota email says gets their results" with scenarios {
   with_settings(["QUOTA_BYTES=10000"], () => {
     (ann, upload) = (sign_up("ann"), many_matches(100))
-    expect submit(ann, "old", TestUpload { sequences: ">p\n{"A".repeat(4_000)}" }).status() == 201
-    expect delivered(ann, "old") == "sent"
-    since = checkpoint()
-    expect submit(ann, "gel", upload).status() == 201
-    expect delivered(ann, "gel") == "sent"
-    [email] = since.outgoing_calls("MAIL") else panic("there wasn't one email")
+    _ = email_for(ann, "old", TestUpload { sequences: ">p\n{"A".repeat(4_000)}" })
+    email = email_for(ann, "gel", upload)
     expect email.contains("Delete some other digests") and email.contains("delete this one first")
 
     for name in ["old", "gel"] { expect ann.delete("/digests/{name}").status() == 204 }
@@ -143,17 +119,12 @@ test "every failure's email says that the name has to be freed or changed" (fail
 const small_emails = "MAX_ATTACHMENT_BYTES=30000"
 
 test "large results are split over several emails, and no match is left out" with scenarios {
-  (ion, mass, header) =
-    each(("neutral", "1162.62", search.plain_header), ("MH+", "1163.63", wide_header))
+  (ion, mass, header) = each(("neutral", "1162.62", plain_header), ("MH+", "1163.63", wide_header))
   upload = TestUpload { masses: "{mass}\n".repeat(1_000), more: [("ion", ion)] }
   with_settings([small_emails], () => {
     ann = sign_up("ann")
-    since = checkpoint()
-    expect submit(ann, "gel", upload).status() == 201
-    expect delivered(ann, "gel") == "sent"
-
     var joined = Text(header)
-    for at, email in since.outgoing_calls("MAIL ann@example.com") {
+    for at, email in emails_for(ann, "gel", upload) {
       expect email.header("subject") == "Digest gel: 1,000 matches (part {at + 1} of 3)"
       part = attachment(email, "gel-part{at + 1}.csv")
       expect part.size <= 30_000
@@ -185,14 +156,6 @@ test "an email that the relay refuses is shown as undeliverable" with scenarios 
     set_peer("smtp", :status(550))
     expect submit(ann, "gel").status() == 201
     expect delivered(ann, "gel") == "undeliverable"
-  })
-}
-
-// Returns the names of the files that have been mailed, in order.
-fn files_mailed(since: Checkpoint) -> List<Text> {
-  since.outgoing_calls("MAIL").map(email => {
-    rest = email.body.cut_text("filename=\"").1 else panic("it has an attachment")
-    Text(rest.cut('"').0)
   })
 }
 
@@ -269,9 +232,7 @@ test "the longest unmodified row fits in the smallest email that an operator may
   with_settings([small_emails], () => {
     ann = sign_up("ann")
     since = checkpoint()
-    expect submit(ann, "gel", upload).status() == 201
-    expect delivered(ann, "gel") == "sent"
-    expect files_mailed(since) == three_parts[..2]
+    expect emails_for(ann, "gel", upload).map(attachment_name) == three_parts[..2]
 
     send_sigterm()
     start(["MAX_ATTACHMENT_BYTES=29999"])
@@ -295,12 +256,9 @@ test "a row that a negative shift makes longer than an email is still sent whole
   ]
 
   with_settings([small_emails], () => {
-    ann = sign_up("ann")
-    since = checkpoint()
-    expect submit(ann, "gel", upload).status() == 201
-    expect delivered(ann, "gel") == "sent"
-    expect files_mailed(since) == three_parts
-    for at, email in since.outgoing_calls("MAIL") {
+    emails = emails_for(sign_up("ann"), "gel", upload)
+    expect emails.map(attachment_name) == three_parts
+    for at, email in emails {
       expect attachment(email, three_parts[at]) == "{wide_header}{rows[at]}\r\n"
     }
   })
@@ -346,7 +304,7 @@ test "days when the server is off don't count toward an email's three" with scen
     set_peer("smtp", :ok)
     expect delivered(ann, "gel") == expected
 
-    results = search.plain_header + albumin_row
+    results = plain_header + albumin_row
     mailed = since.outgoing_calls("MAIL").map(email => attachment(email, "gel.csv"))
     if expected == "sent" { expect mailed == [results] } else { expect mailed.is_empty() }
     expect ann.get("/digests/gel/matches").body == results
@@ -468,9 +426,8 @@ test "digests from before there were modifications are emailed as they would hav
 
     for name in ["done", "waiting"] {
       expect delivered(ann, name) == "sent"
-      [email] = since.outgoing_calls("MAIL").filter(it => it.contains("Digest {name}: "))
-        else panic("there wasn't one email")
-      expect attachment(email, "{name}.csv") == search.plain_header + albumin_row
+      email = only_email(emails_to(ann, since).filter(it => it.contains("Digest {name}: ")))
+      expect attachment(email, "{name}.csv") == plain_header + albumin_row
       expect submit(ann, name).status() == 200
       expect ann.get("/digests/{name}").body.contains(
         `"ion":"neutral","fixed_modifications":[],"variable_modifications":[],"max_variable_modifications":2`

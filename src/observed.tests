@@ -1,6 +1,6 @@
-import server/scenarios { TestClient }
+import server/scenarios
 import ./samples { TestUpload, alkylated, observing, one_protein }
-import ./scenes { finished, sign_up, submit, with_server }
+import ./scenes { refused_field, rows_for, sign_up, submit, with_server }
 
 fn rounded(attodaltons: i128) -> Int { Attodaltons(attodaltons).rounded() }
 
@@ -16,13 +16,6 @@ test "whole microdaltons are left as they are" (mass: Int) {
 // The rest send long masses through the server.
 
 const peptide = "a,1,1,10,LVNELTEFAK,0,1162623389"
-
-// Submits the upload under this name, and returns the rows of its results.
-fn rows_for(client: TestClient, name: Str, upload: TestUpload) -> List<Text> {
-  expect submit(client, name, upload).status() == 201
-  _ = finished(client, name)
-  client.get("/digests/{name}/matches").body.lines()[1..].map(row => Text(row))
-}
 
 test "a long mass is rounded in its row, but not in its file or to tell a repeat" with scenarios {
   with_server(() => {
@@ -50,12 +43,10 @@ test "rows are in order of their rounded masses, and each mass keeps its own" wi
 }
 
 test "a long mass matches a modified peptide's MH+" with scenarios {
+  upload = one_protein("YICDNQDTISSK", "1443.6419677734375", alkylated)
   with_server(() => {
-    expect rows_for(
-      sign_up("ann"),
-      "gel",
-      one_protein("YICDNQDTISSK", "1443.6419677734375", alkylated),
-    ) == ["a,1,1,12,YICDNQDTISSK,0,1385613295,1,1443641968,-67,-0.046,1xC+57.021464,1443642035"]
+    expect rows_for(sign_up("ann"), "gel", upload)
+      == ["a,1,1,12,YICDNQDTISSK,0,1385613295,1,1443641968,-67,-0.046,1xC+57.021464,1443642035"]
   })
 }
 
@@ -108,12 +99,12 @@ test "a mass that's too long or out of range is refused, with its line and the l
       ("1000000.000000000000000001", "from 0.000001 to 1000000"),
     ] {
       reply = submit(ann, "gel", observing("500 {mass}"))
-      expect reply.status() == 400 and reply.text_at("field") == "masses"
+      expect refused_field(reply) == "masses"
       expect reply.text_at("message").starts_with("masses: line 2: ") and reply.contains(limit)
     }
 
     reply = submit(ann, "gel", TestUpload { more: [("fixed_modifications", "C+57.0214641")] })
-    expect reply.status() == 400 and reply.text_at("field") == "fixed_modifications"
+    expect refused_field(reply) == "fixed_modifications"
     expect ann.get("/digests").int_at("digests.size") == 0
     extremes = TestUpload {
       ..observing("0.000001 999999.999999999999999999"),

@@ -47,8 +47,20 @@ pub fn many_matches(count: Size) -> TestUpload { TestUpload { masses: "1162.62\n
 // The fields for MH+ masses of peptides whose cysteines are alkylated.
 pub const alkylated: List<(Text, Text)> = [("ion", "MH+"), ("fixed_modifications", "C+57.021464")]
 
-// The header of a search that has a modification or an ion.
+// These are spelled out, so that a slip in the program's headers can't change them too.
+pub const plain_header = "protein,protein_number,start,end,peptide,missed_cleavages,mass_uda,observation_number,observed_uda,error_uda,error_ppm\r\n"
 pub const wide_header = "protein,protein_number,start,end,peptide,missed_cleavages,mass_uda,observation_number,observed_uda,error_uda,error_ppm,modifications,expected_uda\r\n"
+
+// The header that this upload's results should have.
+pub fn TestUpload.header(self) -> Text {
+  is_wide = @more.any(((field, value)) => match field {
+    "ion" => value == "MH+"
+    "fixed_modifications" | "variable_modifications" => not value.is_blank()
+    else => false
+  })
+
+  if is_wide { wide_header } else { plain_header }
+}
 
 // The one match of the default upload.
 pub const albumin_row = "albumin,1,3,12,LVNELTEFAK,0,1162623389,1,1162620000,-3389,-2.915\r\n"

@@ -2,8 +2,8 @@
 import json
 import multipart
 import server/scenarios {
-  Reply, TestClient, anonymous, as_user, becomes_true, checkpoint, last_as_reply,
-  mail_relay_address,
+  Checkpoint, OutgoingCall, Reply, TestClient, anonymous, as_user, becomes_true, checkpoint,
+  last_as_reply, mail_relay_address,
 }
 import ./main
 import ./samples { TestUpload }
@@ -55,6 +55,12 @@ pub fn submit(client: TestClient, name: Str, upload: TestUpload = TestUpload {})
   put_parts(client, name, upload.parts())
 }
 
+// Returns the field that a 400 names.
+pub fn refused_field(reply: Reply) -> Text {
+  expect reply.status() == 400
+  reply.text_at("field")
+}
+
 // Waits until the digest is done or has failed, and returns what the server says of it.
 pub fn finished(client: TestClient, name: Str) -> Reply {
   expect becomes_true(5m, () => client.get("/digests/{name}").text_at("status") != "waiting")
@@ -65,4 +71,60 @@ pub fn finished(client: TestClient, name: Str) -> Reply {
 pub fn delivered(client: TestClient, name: Str) -> Text {
   expect becomes_true(30m, () => client.get("/digests/{name}").text_at("email") != "pending")
   client.get("/digests/{name}").text_at("email")
+}
+
+// Submits the upload, waits for its results, checks their header, and returns their rows.
+pub fn rows_for(client: TestClient, name: Str, upload: TestUpload) -> List<Text> {
+  expect submit(client, name, upload).status() == 201
+  expect finished(client, name).text_at("status") == "done"
+  results = client.get("/digests/{name}/matches").body
+  rows = results.lines()[1..].map(row => Text(row))
+  expect results == upload.header() + rows.map(row => "{row}\r\n").join("")
+  rows
+}
+
+// Returns the emails since the checkpoint, which all have to be to this researcher at example.com.
+pub fn emails_to(client: TestClient, since: Checkpoint) -> List<OutgoingCall> {
+  emails = since.outgoing_calls("MAIL {client.name}@example.com")
+  expect since.outgoing_calls("MAIL").size == emails.size
+  emails
+}
+
+// Submits the upload, waits until it's sent, and returns its emails.
+pub fn emails_for(client: TestClient, name: Str, upload: TestUpload) -> List<OutgoingCall> {
+  since = checkpoint()
+  expect submit(client, name, upload).status() == 201
+  expect delivered(client, name) == "sent"
+  emails_to(client, since)
+}
+
+// The same, for an upload that should get exactly one.
+pub fn email_for(
+  client: TestClient,
+  name: Str,
+  upload: TestUpload = TestUpload {},
+) -> OutgoingCall {
+  only_email(emails_for(client, name, upload))
+}
+
+pub fn only_email(emails: [OutgoingCall]) -> OutgoingCall {
+  [email] = emails else panic("there were {emails.size} emails, and not one")
+  email
+}
+
+// The fake relay decodes an attachment, puts it after the text, and changes each CR LF to LF.
+pub fn attachment(email: OutgoingCall, file_name: Str) -> Text {
+  content =
+    email.body.cut_text("filename=\"{file_name}\"\n").1 else panic("{file_name} isn't attached")
+  content.replace("\n", "\r\n")
+}
+
+pub fn attachment_name(email: OutgoingCall) -> Text {
+  rest = email.body.cut_text("filename=\"").1 else panic("it has an attachment")
+  rest.cut('"').0
+}
+
+// Returns the names of the files that have been mailed, in order.
+pub fn files_mailed(since: Checkpoint) -> List<Text> {
+  since.outgoing_calls("MAIL").map(attachment_name)
 }
