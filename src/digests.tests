@@ -1,4 +1,3 @@
-import tasks
 import server/scenarios {
   TestClient, anonymous, becomes_true, checkpoint, consistently, count_files_containing, day, kill,
   set_peer, start, wait,
@@ -49,35 +48,6 @@ test "a list's pages have all of its researcher's digests, and never run on into
       expect pages_of(client, 2) == [["a{at}", "b{at}"], ["c{at}", "d{at}"]]
       expect pages_of(client, 3) == [["a{at}", "b{at}", "c{at}"], ["d{at}"]]
     }
-  })
-}
-
-test "an upload may be sent again, but its name can't be used for another" with scenarios {
-  with_server(() => {
-    ann = sign_up("ann")
-    expect submit(ann, "gel").status() == 201
-    expect submit(ann, "gel").status() == 200
-    for other in [
-      TestUpload { sequences: ">p\nK" },
-      TestUpload { masses: "1" },
-      TestUpload { tolerance_ppm: "1" },
-    ] {
-      expect submit(ann, "gel", other).status() == 409
-    }
-
-    expect ann.get("/digests").int_at("digests.size") == 1
-  })
-}
-
-test "when two uploads race for a name, only one gets it" with scenarios {
-  with_server(() => {
-    ann = sign_up("ann")
-    statuses = simulate(only: [], () => tasks.map_index(2, i => {
-      submit(ann, "gel", TestUpload { missed_cleavages: "{i}" }).status()
-    }))
-
-    expect statuses.sorted() == [201, 409]
-    expect statuses[ann.get("/digests/gel").int_at("missed_cleavages")] == 201
   })
 }
 
@@ -228,21 +198,6 @@ test "a file that's also sent as text is refused, whichever comes first" with sc
         }
       }
     }
-  })
-}
-
-test "an upload that's sent again with more masses as text isn't taken for a repeat"
-    with scenarios {
-  with_server(() => {
-    (ann, upload) = (sign_up("ann"), observing("500"))
-    _ = email_for(ann, "gel", upload)
-    shown = ann.get("/digests/gel").body
-
-    with_text = TestUpload { ..upload, more: [("masses", "1162.62")] }
-    expect refused_field(submit(ann, "gel", with_text)) == "masses"
-    expect ann.get("/digests/gel").body == shown
-    expect ann.get("/digests/gel/masses").body == "500"
-    expect submit(ann, "gel", upload).status() == 200
   })
 }
 

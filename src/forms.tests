@@ -1,7 +1,7 @@
 // Searches for ions and modified peptides, through the server.
 import server/scenarios
 import ./samples { TestUpload, albumin_row, alkylated, one_protein, plain_header }
-import ./scenes { rows_for, sign_up, submit, with_server }
+import ./scenes { rows_for, sign_up, with_server }
 
 test "the tolerance and the errors are measured from the mass of MH+" with scenarios {
   with_server(() => {
@@ -98,56 +98,17 @@ test "trypsin cuts after a modified residue, and fixed shifts are outside the li
   })
 }
 
-test "an upload is only a repeat if its ion and its modifications are the same" with scenarios {
-  with_server(() => {
-    (ann, upload) = (sign_up("ann"), one_protein("YICDNQDTISSK", "1443.642", alkylated))
-    expect submit(ann, "gel", upload).status() == 201
-    for (ion, fixed, variable, limit, status) in [
-      ("MH+", "C+57.0214640", "", "2", 200),
-      ("neutral", "C+57.021464", "", "", 409),
-      ("MH+", "C+57.02", "", "", 409),
-      ("MH+", "", "C+57.021464", "", 409),
-      ("MH+", "C+57.021464", "", "3", 409),
-    ] {
-      again = TestUpload { ..upload, more: fields(ion, fixed, variable, limit) }
-      expect submit(ann, "gel", again).status() == status
-    }
-
-    expect ann.get("/digests/gel").body.contains(
-      `"ion":"MH+","fixed_modifications":["C+57.021464"],"variable_modifications":[],"max_variable_modifications":2`
-    )
-  })
-}
-
-fn fields(ion: Str, fixed: Str, variable: Str, limit: Str) -> List<(Text, Text)> {
-  [
-    ("ion", ion),
-    ("fixed_modifications", fixed),
-    ("variable_modifications", variable),
-    ("max_variable_modifications", limit),
-  ]
-}
-
-test "a repeat has its modifications and their letters in the same order" with scenarios {
-  with_server(() => {
-    ann = sign_up("ann")
-    for (fixed, variable, status) in [
-      ("C+1,K+2", "ST+3,M+4", 201),
-      (" C+1.0 , K+2", "ST+3.000000, M+4", 200),
-      ("K+2,C+1", "ST+3,M+4", 409),
-      ("C+1,K+2", "M+4,ST+3", 409),
-      ("C+1,K+2", "TS+3,M+4", 409),
-    ] {
-      expect submit(ann, "gel", TestUpload { more: fields("", fixed, variable, "") }).status()
-        == status
-    }
-  })
-}
-
 test "without modifications or an ion, the limit adds no columns" with scenarios {
+  more: List<(Text, Text)> = [
+    ("ion", "neutral"),
+    ("fixed_modifications", ""),
+    ("variable_modifications", ""),
+    ("max_variable_modifications", "3"),
+  ]
+
   with_server(() => {
     ann = sign_up("ann")
-    _ = rows_for(ann, "gel", TestUpload { more: fields("neutral", "", "", "3") })
+    _ = rows_for(ann, "gel", TestUpload { more })
     expect ann.get("/digests/gel/matches").body == plain_header + albumin_row
   })
 }

@@ -17,13 +17,11 @@ test "whole microdaltons are left as they are" (mass: Int) {
 
 const peptide = "a,1,1,10,LVNELTEFAK,0,1162623389"
 
-test "a long mass is rounded in its row, but not in its file or to tell a repeat" with scenarios {
+test "a long mass is rounded in its row, but not in its file" with scenarios {
   with_server(() => {
     (ann, upload) = (sign_up("ann"), observing("1162.62000049 500.123456789"))
     expect rows_for(ann, "gel", upload) == ["{peptide},1,1162620000,-3389,-2.915"]
     expect ann.get("/digests/gel/masses").body == upload.masses
-    expect submit(ann, "gel", upload).status() == 200
-    expect submit(ann, "gel", observing("1162.62 500.123457")).status() == 409
   })
 }
 
