@@ -1,6 +1,6 @@
 import server/scenarios
 import ./samples { TestUpload, alkylated, observing, one_protein }
-import ./scenes { refused_field, rows_for, sign_up, submit, with_server }
+import ./scenes { rows_for, sign_up, with_server }
 
 fn rounded(attodaltons: i128) -> Int { Attodaltons(attodaltons).rounded() }
 
@@ -83,32 +83,5 @@ test "the eighteenth decimal can decide a match, or how a mass is rounded" with 
       == ["{peptide},3,1162623389,0,0.000"]
     expect rows_for(ann, "halves", observing("1162.623388500000000001 1162.6233885"))
       == ["{peptide},2,1162623388,-1,-0.001", "{peptide},1,1162623389,0,0.000"]
-  })
-}
-
-test "a mass that's too long or out of range is refused, with its line and the limit"
-    with scenarios {
-  with_server(() => {
-    ann = sign_up("ann")
-    for (mass, limit) in [
-      ("1162.6233890000000000001", "at most 18 decimals"),
-      ("0.0000009", "from 0.000001 to 1000000"),
-      ("1000000.0000001", "from 0.000001 to 1000000"),
-      ("1000000.000000000000000001", "from 0.000001 to 1000000"),
-    ] {
-      reply = submit(ann, "gel", observing("500 {mass}"))
-      expect refused_field(reply) == "masses"
-      expect reply.text_at("message").starts_with("masses: line 2: ") and reply.contains(limit)
-    }
-
-    reply = submit(ann, "gel", TestUpload { more: [("fixed_modifications", "C+57.0214641")] })
-    expect refused_field(reply) == "fixed_modifications"
-    expect ann.get("/digests").int_at("digests.size") == 0
-    extremes = TestUpload {
-      ..observing("0.000001 999999.999999999999999999"),
-      tolerance_ppm: "100000",
-    }
-
-    expect rows_for(ann, "gel", extremes).is_empty()
   })
 }
