@@ -1,7 +1,9 @@
 import server/scenarios {
   TestClient, becomes_true, checkpoint, count_files_containing, kill, set_disk_fault, start, wait,
 }
-import ./earlier_release { upgrade_while_waiting, with_releases }
+import ./earlier_release {
+  await_saved_results, start_earlier, start_this_release, upgrade_while_waiting, with_releases,
+}
 import ./samples { TestUpload, albumin_row, many_matches, plain_header, with_sequences }
 import ./scenes {
   delivered, emails_to, finished, only_email, sign_up, submit, with_server, with_settings,
@@ -276,11 +278,11 @@ test "a digest that had finished keeps its results, though its file would now be
   upload = with_sequences(">first / GGK / ;second / LVNELTEFAK")
   with_releases([], () => {
     ann = sign_up("ann")
-    start(["RELEASE=searching"])
+    start_earlier(:skipping_comments)
     expect submit(ann, "gel", upload).status() == 201
-    expect becomes_true(1m, () => count_files_containing("first,1,4,13,") == 2)
+    await_saved_results("first,1,4,13,")
 
-    start(["RELEASE=this"])
+    start_this_release()
     expect submit(ann, "gel", upload).status() == 400
     expect delivered(ann, "gel") == "sent"
     expect ann.get("/digests/gel").text_at("status") == "done"
@@ -345,11 +347,11 @@ test "whatever fails in the server, only an unreadable digest fails as one, and 
   with_releases([], () => {
     ann = sign_up("ann")
     since = checkpoint()
-    start(["RELEASE=earlier"])
+    start_earlier(:never_searching)
     expect submit(ann, "bad", TestUpload { masses: "1\nx" }).status() == 201
     expect submit(ann, "good").status() == 201
     simulate(() => {
-      start(["RELEASE=this"])
+      start_this_release()
       wait(2s)
     })
 

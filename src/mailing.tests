@@ -3,7 +3,9 @@ import server/scenarios {
   TestClient, becomes_true, checkpoint, consistently, day, kill, move_clock, power_loss,
   send_sigterm, set_disk_fault, set_peer, start, wait,
 }
-import ./earlier_release { with_releases }
+import ./earlier_release {
+  await_saved_results, start_earlier, start_this_release, upgrade_while_waiting, with_releases,
+}
 import ./samples { TestUpload, albumin_row, many_matches, one_protein, plain_header, wide_header }
 import ./scenes {
   attachment, attachment_name, delivered, email_for, emails_for, emails_to, files_mailed, finished,
@@ -348,7 +350,7 @@ fn fail_to_mail(client: TestClient, email: Email, trouble: scenarios.PeerRespons
       expect finished(client, "gel").text_at("status") == "failed"
     }
     :from_earlier_release => {
-      start(["RELEASE=searching"])
+      start_earlier(:with_relay_down)
       expect submit(client, "gel").status() == 201
     }
   }
@@ -380,7 +382,7 @@ test "however the server stops and starts, any email is tried for three days of 
       }
 
       wait(1h * restart.hours_off, jumps: 1)
-      start(["RELEASE=this"])
+      start_this_release()
       wait(1h * restart.hours_running + 5s, jumps: 10)
       hours_tried += restart.hours_running
       if ann.get("/digests/gel").text_at("email") == "undeliverable" {
@@ -419,10 +421,10 @@ test "digests from before there were modifications are emailed as they would hav
   with_releases([], () => {
     ann = sign_up("ann")
     since = checkpoint()
-    start(["RELEASE=searching"])
+    start_earlier(:with_relay_down)
     expect submit(ann, "done").status() == 201
-    expect becomes_true(1m, () => scenarios.count_files_containing("albumin,1,3,12,") == 2)
-    earlier_release.upgrade_while_waiting(ann, "waiting", TestUpload {})
+    await_saved_results("albumin,1,3,12,")
+    upgrade_while_waiting(ann, "waiting", TestUpload {})
 
     for name in ["done", "waiting"] {
       expect delivered(ann, name) == "sent"
