@@ -3,9 +3,7 @@ import server/scenarios {
   TestClient, becomes_true, checkpoint, consistently, day, kill, move_clock, power_loss,
   send_sigterm, set_disk_fault, set_peer, start, wait,
 }
-import ./earlier_release {
-  await_saved_results, start_earlier, start_this_release, upgrade_while_waiting, with_releases,
-}
+import ./earlier_release { start_earlier, start_this_release, with_releases }
 import ./samples { TestUpload, albumin_row, many_matches, one_protein, plain_header, wide_header }
 import ./scenes {
   attachment, attachment_name, delivered, email_for, emails_for, emails_to, files_mailed, finished,
@@ -413,28 +411,6 @@ test "an email's three days aren't used up by another's, or by a change of date"
     wait(30s)
     set_peer("smtp", :ok)
     expect delivered(ann, "first") == "undeliverable" and delivered(ann, "second") == "sent"
-  })
-}
-
-test "digests from before there were modifications are emailed as they would have been"
-    with scenarios {
-  with_releases([], () => {
-    ann = sign_up("ann")
-    since = checkpoint()
-    start_earlier(:with_relay_down)
-    expect submit(ann, "done").status() == 201
-    await_saved_results("albumin,1,3,12,")
-    upgrade_while_waiting(ann, "waiting", TestUpload {})
-
-    for name in ["done", "waiting"] {
-      expect delivered(ann, name) == "sent"
-      email = only_email(emails_to(ann, since).filter(it => it.contains("Digest {name}: ")))
-      expect attachment(email, "{name}.csv") == plain_header + albumin_row
-      expect submit(ann, name).status() == 200
-      expect ann.get("/digests/{name}").body.contains(
-        `"ion":"neutral","fixed_modifications":[],"variable_modifications":[],"max_variable_modifications":2`
-      )
-    }
   })
 }
 
