@@ -1,13 +1,13 @@
 import tasks
 import server/scenarios {
-  TestClient, becomes_true, checkpoint, consistently, day, kill, move_clock, power_loss,
-  send_sigterm, set_disk_fault, set_peer, start, wait,
+  TestClient, checkpoint, consistently, day, kill, move_clock, power_loss, send_sigterm,
+  set_disk_fault, set_peer, start, wait,
 }
 import ./earlier_release { start_earlier, start_this_release, with_releases }
-import ./samples { TestUpload, albumin_row, many_matches, plain_header, wide_header }
+import ./samples { TestUpload, albumin_row, many_matches, plain_header }
 import ./scenes {
-  attachment, attachment_name, delivered, email_for, emails_for, emails_to, files_mailed, finished,
-  only_email, sign_up, submit, with_server, with_settings,
+  attachment, delivered, email_for, emails_to, files_mailed, finished, mail_only_first_part,
+  only_email, sign_up, small_emails, submit, three_parts, with_server, with_settings,
 }
 
 test "the matches are emailed once, to their researcher alone" with scenarios {
@@ -37,25 +37,6 @@ test "a digest that matches nothing, or fails, is emailed too" with scenarios {
   })
 }
 
-const small_emails = "MAX_ATTACHMENT_BYTES=30000"
-
-test "large results are split over several emails, and no match is left out" with scenarios {
-  (ion, mass, header) = each(("neutral", "1162.62", plain_header), ("MH+", "1163.63", wide_header))
-  upload = TestUpload { masses: "{mass}\n".repeat(1_000), more: [("ion", ion)] }
-  with_settings([small_emails], () => {
-    ann = sign_up("ann")
-    var joined = Text(header)
-    for at, email in emails_for(ann, "gel", upload) {
-      expect email.header("subject") == "Digest gel: 1,000 matches (part {at + 1} of 3)"
-      part = attachment(email, "gel-part{at + 1}.csv")
-      expect part.size <= 30_000
-      joined.add(part.strip_prefix(header) else panic("each part has the header"))
-    }
-
-    expect joined.lines().size == 1_001 and joined == ann.get("/digests/gel/matches").body
-  })
-}
-
 test "an email waits out the relay's outage, for up to three days" with scenarios {
   set_time_limit(2m)
   (outage, expected) = each((3h, "sent"), (70h, "sent"), (day * 4, "undeliverable"))
@@ -77,111 +58,6 @@ test "an email that the relay refuses is shown as undeliverable" with scenarios 
     set_peer("smtp", :status(550))
     expect submit(ann, "gel").status() == 201
     expect delivered(ann, "gel") == "undeliverable"
-  })
-}
-
-const three_parts: List<Text> = ["gel-part1.csv", "gel-part2.csv", "gel-part3.csv"]
-
-// Submits a digest whose results have three parts, and returns once the relay has `count` of them.
-fn mail_some_parts(client: TestClient, count: Int) {
-  since = checkpoint()
-  set_peer("smtp", :slow(5s))
-  expect submit(client, "gel", many_matches(1_000)).status() == 201
-  expect becomes_true(5m, () => files_mailed(since).size == count)
-}
-
-test "if the relay refuses a later part, the digest is undeliverable, and not sent" with scenarios {
-  accepted = each(1, 2)
-  with_settings([small_emails], () => {
-    ann = sign_up("ann")
-    since = checkpoint()
-    mail_some_parts(ann, accepted)
-    set_peer("smtp", :status(550))
-    expect delivered(ann, "gel") == "undeliverable"
-
-    // No other part follows, and the results can still be downloaded whole.
-    set_peer("smtp", :ok)
-    wait(15m)
-    expect files_mailed(since) == three_parts[..accepted]
-    expect ann.get("/digests/gel").text_at("email") == "undeliverable"
-    expect ann.get("/digests/gel/matches").body.lines().size == 1_001
-  })
-}
-
-test "if the relay puts off a later part, the digest is pending until it goes" with scenarios {
-  set_time_limit(2m)
-  (outage, parts, expected) = each((1h, 3, "sent"), (day * 4, 1, "undeliverable"))
-  with_settings([small_emails], () => {
-    ann = sign_up("ann")
-    since = checkpoint()
-    mail_some_parts(ann, 1)
-    set_peer("smtp", :status(451))
-    expect consistently(1m, () => ann.get("/digests/gel").text_at("email") == "pending")
-
-    kill()
-    start([])
-    wait(outage)
-    set_peer("smtp", :ok)
-    expect delivered(ann, "gel") == expected
-    expect files_mailed(since) == three_parts[..parts]
-  })
-}
-
-test "deleting a digest between its parts stops the rest" with scenarios {
-  with_settings([small_emails], () => {
-    ann = sign_up("ann")
-    since = checkpoint()
-    mail_some_parts(ann, 1)
-    set_peer("smtp", :status(451))
-    wait(10s)
-
-    // The old digest's job mustn't send or count an email for a new one of the same name.
-    expect ann.delete("/digests/gel").status() == 204
-    expect submit(ann, "gel").status() == 201
-    set_peer("smtp", :ok)
-    expect delivered(ann, "gel") == "sent"
-    wait(15m)
-    expect files_mailed(since) == ["gel-part1.csv", "gel.csv"]
-  })
-}
-
-test "the longest unmodified row fits in the smallest email that an operator may choose"
-    with scenarios {
-  // Each quote is doubled, and no longer peptide is within 10% of the heaviest mass.
-  sequences = ">={`"`.repeat(999)}\n{"G".repeat(19_485)}"
-  upload = TestUpload { sequences, masses: "1000000\n1000000", tolerance_ppm: "100000" }
-  with_settings([small_emails], () => {
-    ann = sign_up("ann")
-    since = checkpoint()
-    expect emails_for(ann, "gel", upload).map(attachment_name) == three_parts[..2]
-
-    send_sigterm()
-    start(["MAX_ATTACHMENT_BYTES=29999"])
-    expect becomes_true(10s, () => since.exit_codes() == [0, 2])
-  })
-}
-
-test "a row that a negative shift makes longer than an email is still sent whole" with scenarios {
-  // Each G weighs 7.021464 daltons, so even the longest protein is light enough to match.
-  longest = "G".repeat(100_000)
-  upload = TestUpload {
-    sequences: ">a\nG\n>b\n{longest}\n>c\nG",
-    masses: "25.032029\n702164.410565",
-    more: [("fixed_modifications", "G-50")],
-  }
-
-  rows = [
-    "a,1,1,1,G,0,75032029,1,25032029,0,0.000,1xG-50.000000,25032029",
-    "b,2,1,100000,{longest},0,5702164410565,2,702164410565,0,0.000,100000xG-50.000000,702164410565",
-    "c,3,1,1,G,0,75032029,1,25032029,0,0.000,1xG-50.000000,25032029",
-  ]
-
-  with_settings([small_emails], () => {
-    emails = emails_for(sign_up("ann"), "gel", upload)
-    expect emails.map(attachment_name) == three_parts
-    for at, email in emails {
-      expect attachment(email, three_parts[at]) == "{wide_header}{rows[at]}\r\n"
-    }
   })
 }
 
@@ -230,13 +106,6 @@ test "days when the server is off don't count toward an email's three" with scen
     if expected == "sent" { expect mailed == [results] } else { expect mailed.is_empty() }
     expect ann.get("/digests/gel/matches").body == results
   })
-}
-
-// Returns once the relay has confirmed the first part, and has put off the second.
-fn mail_only_first_part(client: TestClient) {
-  mail_some_parts(client, 1)
-  set_peer("smtp", :status(451))
-  wait(10s)
 }
 
 test "days when the server is off don't count against a later part" with scenarios {

@@ -3,10 +3,10 @@ import json
 import multipart
 import server/scenarios {
   Checkpoint, OutgoingCall, Reply, TestClient, anonymous, as_user, becomes_true, checkpoint,
-  last_as_reply, mail_relay_address,
+  last_as_reply, mail_relay_address, set_peer, wait,
 }
 import ./main
-import ./samples { TestUpload }
+import ./samples { TestUpload, many_matches }
 
 pub fn settings_with(extra: [Str]) -> List<Text> {
   var settings: List<Text> = ["SMTP={mail_relay_address("smtp")}", "MAIL_FROM=digests@example.org"]
@@ -127,4 +127,23 @@ pub fn attachment_name(email: OutgoingCall) -> Text {
 // Returns the names of the files that have been mailed, in order.
 pub fn files_mailed(since: Checkpoint) -> List<Text> {
   since.outgoing_calls("MAIL").map(attachment_name)
+}
+
+// With this setting, the results of 1,000 matches are emailed as `three_parts`.
+pub const small_emails = "MAX_ATTACHMENT_BYTES=30000"
+pub const three_parts: List<Text> = ["gel-part1.csv", "gel-part2.csv", "gel-part3.csv"]
+
+// Submits a digest whose results have three parts, and returns once the relay has `count` of them.
+pub fn mail_some_parts(client: TestClient, count: Int) {
+  since = checkpoint()
+  set_peer("smtp", :slow(5s))
+  expect submit(client, "gel", many_matches(1_000)).status() == 201
+  expect becomes_true(5m, () => files_mailed(since).size == count)
+}
+
+// Returns once the relay has confirmed the first part, and has put off the second.
+pub fn mail_only_first_part(client: TestClient) {
+  mail_some_parts(client, 1)
+  set_peer("smtp", :status(451))
+  wait(10s)
 }
