@@ -10,6 +10,7 @@ import server/store
 import ./access { Ticket }
 import ./copies
 import ./outbox { Message }
+import ./retries { Retries }
 import ./state { State, database }
 import ./wording
 
@@ -20,24 +21,9 @@ Emails is jobs.Queue {
   Value = Ticket
 }
 
-const give_up_after = 72h
-
-// When each pending email first failed, by its job's key. This isn't saved, so time when the server
-// is off never counts against an email, and a restart begins its three days again.
-type FirstFailures { by_key: Map<Text, MonotonicTime> = Map() }
-
-shared port Failing = FirstFailures { note, forget }
-
-// Returns when the email first failed, which may be `now`.
-fn FirstFailures.note(edit self, key: Str, now: MonotonicTime) -> MonotonicTime {
-  @by_key.get_or_insert(key, now)
-}
-
-fn FirstFailures.forget(edit self, key: Str) { _ = @by_key.swap_remove(key) }
-
 pub fn add_sender(edit router: http.Router<Text>) {
   database.background(edit router, operator => {
-    with Failing = FirstFailures {} {
+    with Retries = retries.FirstFailures() {
       Emails {}.run(
         database,
         :one_peer,
@@ -62,13 +48,11 @@ fn attempt(job: jobs.Job<Ticket>) -> Answer {
   claim if succeeds and result is :accepted { send_next(ticket: job.value) returned :accepted }
 
   answer = send_next(job.value, job.idempotency_key) catch e {
-    now = Clock.monotonic()
-    first_failed_at = Failing.note(job.idempotency_key, now)
-    if now - first_failed_at < give_up_after { fail e }
+    if Retries.note_failure(job.idempotency_key, Clock.monotonic()) is :try_again { fail e }
     undeliverable(e)
   }
 
-  Failing.forget(job.idempotency_key)
+  Retries.forget(job.idempotency_key)
   answer
 }
 
