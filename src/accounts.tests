@@ -1,4 +1,4 @@
-import server/scenarios { day, wait }
+import server/scenarios { anonymous, day, wait }
 import ./scenes { mailed_code, sign_up, with_server }
 
 test "signing up takes the code that was mailed to that address" with scenarios {
@@ -12,6 +12,22 @@ test "signing up takes the code that was mailed to that address" with scenarios 
     // Only the address's owner learns that it's taken.
     expect scenes.join("ann@example.com", code).status() == 409
     expect scenes.join("ann@example.com", "aaaa-aaaa-aaaa").status() == 403
+  })
+}
+
+test "logging out ends only that session" with scenarios {
+  with_server(() => {
+    (first, second) = (sign_up("ann"), scenes.log_in("ann"))
+    expect first.post("/logout", "").status() == 204
+    expect first.get("/digests").status() == 401 and second.get("/digests").status() == 200
+  })
+}
+
+test "logging in takes the right password" with scenarios {
+  with_server(() => {
+    _ = sign_up("ann")
+    reply = anonymous().post("/login", `{"email":"ann@example.com","password":"a wrong password"}`)
+    expect reply.status() == 401 and reply.text_at("error") == "bad_password"
   })
 }
 

@@ -1,8 +1,8 @@
 import server/scenarios {
   TestClient, becomes_true, count_files_containing, kill, set_disk_fault, start, wait,
 }
-import ./samples { TestUpload, albumin_row, many_matches, plain_header }
-import ./scenes { finished, sign_up, submit, with_server, with_settings }
+import ./samples { TestUpload, albumin_row, many_matches, observing, one_protein, plain_header }
+import ./scenes { finished, rows_for, sign_up, submit, with_server, with_settings }
 
 test "a digest is done in the background, and its results can be downloaded" with scenarios {
   with_server(() => {
@@ -14,6 +14,38 @@ test "a digest is done in the background, and its results can be downloaded" wit
       == `{"proteins":1,"peptides":5,"ambiguous_peptides":2,"matches":1}`
     expect ann.get("/digests/gel/matches").body == plain_header + albumin_row
     expect sign_up("bo").get("/digests/gel/matches").status() == 404
+  })
+}
+
+test "the second line of a wrapped header is searched as residues" with scenarios {
+  upload = TestUpload {
+    ..observing("1162.62 1860.946907"),
+    sequences: ">a Serum albumin, Homo\nsapiens\nLVNELTEFAK",
+  }
+
+  with_server(() => {
+    expect rows_for(sign_up("ann"), "gel", upload)
+      == ["a,1,1,17,SAPIENSLVNELTEFAK,0,1860946907,2,1860946907,0,0.000"]
+  })
+}
+
+test "only the lines that have masses are numbered" with scenarios {
+  upload = TestUpload { ..observing(""), masses: "# spot 4\n500\n\n# again\n1162.62" }
+  with_server(() => {
+    expect rows_for(sign_up("ann"), "gel", upload)
+      == ["a,1,1,10,LVNELTEFAK,0,1162623389,2,1162620000,-3389,-2.915"]
+  })
+}
+
+test "a peptide with U, O and J matches, and one with a B or a Z is only counted" with scenarios {
+  with_server(() => {
+    ann = sign_up("ann")
+    expect rows_for(ann, "gel", one_protein("UOJKBKZRGR", "647.290955 231.133140")) == [
+      "a,1,1,4,UOJK,0,647290955,1,647290955,0,0.000",
+      "a,1,9,10,GR,0,231133140,2,231133140,0,0.000",
+    ]
+    expect ann.get("/digests/gel").json_at("counts")
+      == `{"proteins":1,"peptides":4,"ambiguous_peptides":2,"matches":2}`
   })
 }
 

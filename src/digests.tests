@@ -3,7 +3,9 @@ import server/scenarios {
   set_peer, start, wait,
 }
 import ./samples { TestUpload, plain_header }
-import ./scenes { delivered, email_for, finished, sign_up, submit, with_server, with_settings }
+import ./scenes {
+  delivered, email_for, finished, refused_field, sign_up, submit, with_server, with_settings,
+}
 
 test "a digest is saved with its settings, for its researcher alone" with scenarios {
   with_server(() => {
@@ -44,6 +46,20 @@ test "a list's pages have all of its researcher's digests, and never run on into
     for at, client in clients {
       expect pages_of(client, 2) == [["a{at}", "b{at}"], ["c{at}", "d{at}"]]
       expect pages_of(client, 3) == [["a{at}", "b{at}", "c{at}"], ["d{at}"]]
+    }
+  })
+}
+
+test "a page has 50 digests, or any limit from 1 to 200" with scenarios {
+  with_server(() => {
+    ann = sign_up("ann")
+    for i in 0..51 { expect submit(ann, "gel{i}").status() == 201 }
+
+    page = ann.get("/digests")
+    expect page.int_at("digests.size") == 50 and page.json_at("next") != "null"
+    expect pages_of(ann, 200).map(names => names.size) == [51]
+    for limit in [0, 201] {
+      expect refused_field(ann.get("/digests?limit={limit}")) == "limit"
     }
   })
 }

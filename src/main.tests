@@ -13,6 +13,10 @@ test "a new researcher has no digests, and a stranger can't list any" with scena
   })
 }
 
+test "anyone can ask whether the server is up" with scenarios {
+  with_server(() => expect anonymous().get("/healthz").status() == 200)
+}
+
 // The next two tests find each route by themselves, starting from this researcher.
 fn set_up_researcher(name: Str) -> Customer {
   (owner, spare) = (sign_up(name), log_in(name))

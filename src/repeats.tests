@@ -1,8 +1,8 @@
 // What happens when an upload is sent under a name that its researcher has already used.
 import tasks
-import server/scenarios
+import server/scenarios { checkpoint, consistently }
 import ./samples { TestUpload, alkylated, observing, one_protein }
-import ./scenes { email_for, finished, refused_field, sign_up, submit, with_server }
+import ./scenes { email_for, finished, refused_field, sign_up, submit, with_server, with_settings }
 
 test "an upload may be sent again, but its name can't be used for another" with scenarios {
   with_server(() => {
@@ -18,6 +18,21 @@ test "an upload may be sent again, but its name can't be used for another" with 
     }
 
     expect ann.get("/digests").int_at("digests.size") == 1
+  })
+}
+
+test "a repeat of an upload that failed is neither searched nor emailed again" with scenarios {
+  with_settings(["MAX_RESULTS_BYTES=1000"], () => {
+    (ann, upload) = (sign_up("ann"), observing("1162.62 ".repeat(100)))
+    expect email_for(ann, "gel", upload).header("subject") == "Digest gel failed"
+
+    since = checkpoint()
+    again = submit(ann, "gel", upload)
+    expect again.status() == 200 and again.text_at("email") == "sent"
+    expect again.text_at("status") == "failed" and again.text_at("failure") == "too_many_matches"
+    expect consistently(1m, () => since.outgoing_calls("MAIL").is_empty())
+    matches = ann.get("/digests/gel/matches")
+    expect matches.status() == 409 and matches.text_at("error") == "no_results"
   })
 }
 

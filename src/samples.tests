@@ -23,6 +23,12 @@ pub fn TestUpload.parts(self) -> List<multipart.Part> {
   parts
 }
 
+pub fn TestUpload.parts_without(self, field: Str) -> List<multipart.Part> {
+  @parts().filter(part => match part {
+    :field(name, _) | :file(name, _, _, _) => name != field
+  })
+}
+
 // An upload with one protein, named a, and no missed cleavages. Spaces separate the masses.
 pub fn one_protein(sequence: Str, masses: Str, more: [(Text, Text)] = []) -> TestUpload {
   TestUpload {

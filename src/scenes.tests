@@ -46,9 +46,16 @@ pub fn log_in(name: Str) -> TestClient {
 }
 
 pub fn put_parts(client: TestClient, name: Str, parts: [multipart.Part]) -> Reply {
-  encoded = multipart.encode(parts) catch _ { panic("the test's upload is valid") }
-  client.with_header("content-type", encoded.content_type)
-    .call_with_bytes("PUT", "/digests/{name}", encoded.body)
+  encoded = encode(parts)
+  put_body(client, name, encoded.content_type, encoded.body)
+}
+
+pub fn encode(parts: [multipart.Part]) -> multipart.EncodedForm {
+  multipart.encode(parts) catch _ { panic("the test's upload is valid") }
+}
+
+pub fn put_body(client: TestClient, name: Str, content_type: Str, body: [u8]) -> Reply {
+  client.with_header("content-type", content_type).call_with_bytes("PUT", "/digests/{name}", body)
 }
 
 pub fn submit(client: TestClient, name: Str, upload: TestUpload = TestUpload {}) -> Reply {

@@ -1,7 +1,9 @@
 // Which uploads are refused, and in what words.
-import server/scenarios { TestClient, checkpoint }
-import ./samples { TestUpload, observing, with_sequences }
-import ./scenes { email_for, put_parts, refused_field, rows_for, sign_up, submit, with_server }
+import server/scenarios { Reply, TestClient, checkpoint }
+import ./samples { TestUpload, observing, plain_header, with_sequences }
+import ./scenes {
+  email_for, finished, put_parts, refused_field, rows_for, sign_up, submit, with_server,
+}
 
 test "a bad upload is refused, with the field at fault" with scenarios {
   with_server(() => {
@@ -20,10 +22,8 @@ test "a bad upload is refused, with the field at fault" with scenarios {
     }
 
     upload = TestUpload {}
-    for at, field in ["sequences", "masses", "missed_cleavages", "tolerance_ppm"] {
-      var parts = upload.parts()
-      _ = parts.remove(at)
-      expect refused_field(put_parts(ann, "gel", parts)) == field
+    for field in ["sequences", "masses", "missed_cleavages", "tolerance_ppm"] {
+      expect refused_field(put_parts(ann, "gel", upload.parts_without(field))) == field
     }
 
     expect refused_field(submit(ann, "gel", TestUpload { masses: "1\nx" })) == "masses"
@@ -102,6 +102,30 @@ test "a file that's also sent as text is refused, whichever comes first" with sc
   })
 }
 
+// Sends the parts, and a file input that was left empty. The library won't encode a file that has
+// no name, so the name is taken out afterwards.
+fn put_with_empty_input(client: TestClient, parts: [multipart.Part], field: Str) -> Reply {
+  encoded = scenes.encode(parts + [:file(field, "NO-NAME", "", "")])
+  scenes.put_body(client, "gel", encoded.content_type, encoded.body.replace("NO-NAME", ""))
+}
+
+test "a file input that was left empty wasn't sent, but an empty file was" with scenarios {
+  with_server(() => {
+    (ann, upload) = (sign_up("ann"), observing("1162.62"))
+    reply = put_with_empty_input(ann, upload.parts_without("masses"), "masses")
+    expect refused_field(reply) == "masses"
+      and reply.text_at("message") == "masses: has to be a file"
+    empty = submit(ann, "gel", observing(""))
+    expect refused_field(empty) == "masses"
+      and empty.text_at("message") == "masses: it has no masses"
+
+    expect put_with_empty_input(ann, upload.parts(), "ion").status() == 201
+    expect finished(ann, "gel").text_at("ion") == "neutral"
+    expect ann.get("/digests/gel/matches").body
+      == plain_header + "a,1,1,10,LVNELTEFAK,0,1162623389,1,1162620000,-3389,-2.915\r\n"
+  })
+}
+
 // Each field has two good values, which give different searches.
 table Field                  | is_file: Bool | usual: Str       | other: Str {
   sequences                  | true          | ">a\nLVNELTEFAK" | ">b\nGGK"
@@ -118,6 +142,10 @@ table Field                  | is_file: Bool | usual: Str       | other: Str {
 // So a new field can't be left out of the next test.
 expect (file_fields + setting_fields).all(name => Field.from_name(name) is not none)
 
+fn Field.part(self, as_file: Bool, text: Str) -> multipart.Part {
+  if as_file { :file(@name, "a.txt", "text/plain", text) } else { :field(@name, text) }
+}
+
 type Value = empty | usual | other
 data Sent { field: Field, is_file: Bool, value: Value }
 
@@ -128,7 +156,7 @@ fn Sent.part(self) -> multipart.Part {
     :other => @field.other
   }
 
-  if @is_file { :file(@field.name, "a.txt", "text/plain", text) } else { :field(@field.name, text) }
+  @field.part(@is_file, text)
 }
 
 // Returns what would be searched, or none if the upload is refused.
@@ -160,6 +188,32 @@ test "an upload is refused, or else each of its fields makes a difference to the
     changed[at].value = if sent[at].value is :other { :usual } else { :other }
     expect search_for(changed) is some(different) and different != accepted
   }
+}
+
+test "an upload's mistakes are named in one order, however its fields are sent" with scenarios {
+  in_order: List<Field> = [
+    :missed_cleavages,
+    :tolerance_ppm,
+    :ion,
+    :fixed_modifications,
+    :variable_modifications,
+    :max_variable_modifications,
+    :masses,
+    :sequences,
+  ]
+
+  known = Field.all.filter(field => field is not :unknown)
+  fields = each(known, known.reversed())
+  with_server(() => {
+    ann = sign_up("ann")
+    for at, named in in_order {
+      parts =
+        fields.map(it => it.part(it.is_file, if in_order[..at].has(it) { it.usual } else { "x" }))
+      expect refused_field(put_parts(ann, "gel", parts)) == named.name
+    }
+
+    expect put_parts(ann, "gel", fields.map(it => it.part(it.is_file, it.usual))).status() == 201
+  })
 }
 
 test "a wrong modification is refused, and quoted" with scenarios {
