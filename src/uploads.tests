@@ -216,6 +216,21 @@ test "an upload's mistakes are named in one order, however its fields are sent" 
   })
 }
 
+test "a field of the wrong kind keeps its place in that order" with scenarios {
+  with_server(() => {
+    ann = sign_up("ann")
+    as_file: multipart.Part = :file("ion", "a.txt", "text/plain", "MH+")
+    for (parts, named) in [
+      (TestUpload { missed_cleavages: "x" }.parts() + [as_file], "ion"),
+      (TestUpload { tolerance_ppm: "x", more: [("sequences", "")] }.parts(), "tolerance_ppm"),
+      (TestUpload { more: [("masses", ""), ("sequences", "")] }.parts(), "sequences"),
+      (TestUpload { more: [("ion", "x"), ("masses", "")] }.parts(), "masses"),
+    ] {
+      expect refused_field(put_parts(ann, "gel", parts)) == named
+    }
+  })
+}
+
 test "a wrong modification is refused, and quoted" with scenarios {
   with_server(() => {
     (ann, field) = (sign_up("ann"), "fixed_modifications")
