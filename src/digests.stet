@@ -153,9 +153,9 @@ fn delete(caller: SignedIn<Text>, request: Request, name: Str) -> Response {
 }
 
 // The researcher names the digest, so that a client that got no reply can safely send it again.
-fn create(caller: SignedIn<Text>, request: Request, name: Str, form: multipart.Form) -> Response {
+fn create(caller: SignedIn<Text>, request: Request, name: Str, body: multipart.Form) -> Response {
   uploads.check_name(name)
-  upload = uploads.read(form)
+  upload = uploads.read(body)
   request.compute(() => upload.check_files())  // so that a mistake doesn't wait in line
 
   by = rules.caller(caller)

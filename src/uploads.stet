@@ -1,4 +1,4 @@
-// Reads the form that a researcher submits, and refuses one that couldn't be digested.
+// Reads the upload in a request's body, and refuses one that couldn't be digested.
 import error
 import multipart
 import ./fasta
@@ -8,7 +8,7 @@ import ./matching { Ppm, Tolerance }
 import ./modifications { Modification }
 import ./search { MissedCleavages }
 
-pub const max_bytes = 50_000_000  // for the whole form
+pub const max_bytes = 50_000_000  // for the whole upload
 
 pub data Upload { sequences: [u8], masses: [u8], settings: search.Settings }
 
@@ -21,63 +21,101 @@ pub fn check_name(name: Str) {
   )
 }
 
-const file_fields: List<Text> = ["sequences", "masses"]
+type Kind = file | text
 
-const setting_fields: List<Text> = [
-  "missed_cleavages", "tolerance_ppm", "ion", "fixed_modifications", "variable_modifications",
-  "max_variable_modifications",
-]
-
-// A setting that was misspelled or sent as a file would otherwise silently give the wrong search.
-fn check_field_names(form: multipart.Form) {
-  sent_as_files = form.files.map(file => file.header.field_name)
-  for field in form.fields.all.map(((name, _)) => name) + sent_as_files {
-    if not setting_fields.has(field) and not file_fields.has(field) {
-      fail error.with_field(error.bad_request("isn't a field of an upload"), field)
-    }
-  }
-
-  for field in sent_as_files {
-    if setting_fields.has(field) {
-      fail error.with_field(error.bad_request("has to be text, and not a file"), field)
-    }
-  }
+// The fields of an upload, by the names that they're sent under.
+table Field                  | kind: Kind {
+  sequences                  | :file
+  masses                     | :file
+  missed_cleavages           | :text
+  tolerance_ppm              | :text
+  ion                        | :text
+  fixed_modifications        | :text
+  variable_modifications     | :text
+  max_variable_modifications | :text
 }
 
-pub fn read(form: multipart.Form) -> Upload {
-  check_field_names(form)
-  missed_cleavages = error.check_field(
-    "missed_cleavages",
-    parse_missed_cleavages(form.fields.get("missed_cleavages")),
+// Only the first mistake is reported, so a researcher sees the order of these steps.
+pub fn read(body: multipart.Form) -> Upload {
+  // A setting that was misspelled or sent as a file would otherwise silently give the wrong search.
+  for (name, _) in body.fields.all { _ = field_named(name) }
+  sent_as_files = body.files.map(file => field_named(file.header.field_name))
+  for setting in sent_as_files.filter(field => field.kind is :text) { check_kind(body, setting) }
+
+  missed_cleavages = setting_in(
+    body,
+    :missed_cleavages,
+    parse_missed_cleavages,
     "has to be a whole number from 0 to 9",
   )
-  tolerance = error.check_field(
-    "tolerance_ppm",
-    parse_tolerance(form.fields.get("tolerance_ppm")),
+  tolerance = setting_in(
+    body,
+    :tolerance_ppm,
+    parse_tolerance,
     "has to be a number from 0 to 100000, with at most 3 decimals",
   )
   Upload {
-    sequences: file_in(form, "sequences"),
-    masses: file_in(form, "masses"),
-    settings: search.Settings { missed_cleavages, tolerance, chemistry: read_chemistry(form) },
+    sequences: file_in(body, :sequences),
+    masses: file_in(body, :masses),
+    settings: search.Settings { missed_cleavages, tolerance, chemistry: read_chemistry(body) },
   }
 }
 
+fn field_named(name: Str) -> Field {
+  Field.from_name(name) else fail refusal(name, "isn't a field of an upload")
+}
+
+// A field is either text or a file, and can't be sent as the other.
+fn check_kind(body: multipart.Form, field: Field) {
+  match field.kind {
+    :text => if body.files.any(file => file.header.field_name == field.name) {
+      fail refusal(field.name, "has to be text, and not a file")
+    }
+    :file => {
+      if body.file(field.name) is none { fail refusal(field.name, "has to be a file") }
+      if body.fields.get(field.name) is not none {
+        fail refusal(field.name, "can't be both a file and text")
+      }
+    }
+  }
+}
+
+fn refusal(field_name: Str, reason: error.Sentence) -> error.Error {
+  error.with_field(error.bad_request(reason), field_name)
+}
+
+fn file_in(body: multipart.Form, field: Field) -> [u8] {
+  check_kind(body, field)
+  file = body.file(field.name) else panic("an upload without the file has been refused")
+  file.content
+}
+
+// If the field is left out or can't be parsed, it's refused with `rule`.
+fn setting_in<T>(body: multipart.Form, field: Field, parse: fn(Str) -> T?, rule: Literal) -> T {
+  parsed = if body.fields.get(field.name) is some(text) { parse(text) } else { none }
+  error.check_field(field.name, parsed, rule)
+}
+
+fn filled_in(body: multipart.Form, field: Field) -> Str? {
+  text = try body.fields.get(field.name)
+  if text.is_empty() { none } else { text }
+}
+
 // A field that's left out or empty has its default.
-fn read_chemistry(form: multipart.Form) -> Chemistry {
+fn read_chemistry(body: multipart.Form) -> Chemistry {
   var chemistry = Chemistry {}
-  if filled_in(form, "ion") is some(text) {
-    ion = Ion.all.first_where(it => it.label == text)
-    chemistry.ion = error.check_field("ion", ion, "has to be neutral or MH+")
+  if filled_in(body, :ion) is not none {
+    chemistry.ion = setting_in(body, :ion, parse_ion, "has to be neutral or MH+")
   }
 
-  chemistry.fixed = modifications_in(form, "fixed_modifications", forms.max_fixed, [])
+  chemistry.fixed = modifications_in(body, :fixed_modifications, forms.max_fixed, [])
   chemistry.variable =
-    modifications_in(form, "variable_modifications", forms.max_variable, chemistry.fixed)
-  if filled_in(form, "max_variable_modifications") is some(text) {
-    chemistry.shift_limit = error.check_field(
-      "max_variable_modifications",
-      parse_shift_limit(text),
+    modifications_in(body, :variable_modifications, forms.max_variable, chemistry.fixed)
+  if filled_in(body, :max_variable_modifications) is not none {
+    chemistry.shift_limit = setting_in(
+      body,
+      :max_variable_modifications,
+      parse_shift_limit,
       "has to be a whole number from 0 to 3",
     )
   }
@@ -86,36 +124,22 @@ fn read_chemistry(form: multipart.Form) -> Chemistry {
 }
 
 fn modifications_in(
-  form: multipart.Form,
-  field: Str,
+  body: multipart.Form,
+  field: Field,
   max_count: Size,
   others: [Modification],
 ) -> List<Modification> {
-  text = filled_in(form, field) else return []
-  modifications.read_list(text, max_count, others) catch e { fail error.with_field(e, field) }
+  text = filled_in(body, field) else return []
+  modifications.read_list(text, max_count, others) catch e { fail error.with_field(e, field.name) }
 }
 
-fn filled_in(form: multipart.Form, field: Str) -> Str? {
-  text = try form.fields.get(field)
-  if text.is_empty() { none } else { text }
-}
+fn parse_missed_cleavages(text: Str) -> MissedCleavages? { MissedCleavages.of(try text.to_int()) }
 
-fn parse_missed_cleavages(text: Str?) -> MissedCleavages? {
-  MissedCleavages.of(try (try text).to_int())
-}
+fn parse_tolerance(text: Str) -> Tolerance? { Tolerance.of(try Ppm.read(text)) }
 
-fn parse_tolerance(text: Str?) -> Tolerance? { Tolerance.of(try Ppm.read(try text)) }
+fn parse_ion(text: Str) -> Ion? { Ion.all.first_where(ion => ion.label == text) }
 
 fn parse_shift_limit(text: Str) -> ShiftLimit? { ShiftLimit.of(try text.to_int()) }
-
-fn file_in(form: multipart.Form, field: Str) -> [u8] {
-  file = form.file(field) else fail error.with_field(error.bad_request("has to be a file"), field)
-  if form.fields.get(field) is not none {
-    fail error.with_field(error.bad_request("can't be both a file and text"), field)
-  }
-
-  file.content
-}
 
 // Reads both files to their ends, and fails with a 400 that gives the field and the line at fault.
 pub fn Upload.check_files(self) {

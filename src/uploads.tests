@@ -127,7 +127,7 @@ test "a file input that was left empty wasn't sent, but an empty file was" with 
 }
 
 // Each field has two good values, which give different searches.
-table Field                  | is_file: Bool | usual: Str       | other: Str {
+table TestField              | is_file: Bool | usual: Str       | other: Str {
   sequences                  | true          | ">a\nLVNELTEFAK" | ">b\nGGK"
   masses                     | true          | "500"            | "1162.62"
   missed_cleavages           | false         | "0"              | "1"
@@ -140,14 +140,14 @@ table Field                  | is_file: Bool | usual: Str       | other: Str {
 }
 
 // So a new field can't be left out of the next test.
-expect (file_fields + setting_fields).all(name => Field.from_name(name) is not none)
+expect Field.all.all(field => TestField.from_name(field.name) is not none)
 
-fn Field.part(self, as_file: Bool, text: Str) -> multipart.Part {
+fn TestField.part(self, as_file: Bool, text: Str) -> multipart.Part {
   if as_file { :file(@name, "a.txt", "text/plain", text) } else { :field(@name, text) }
 }
 
 type Value = empty | usual | other
-data Sent { field: Field, is_file: Bool, value: Value }
+data Sent { field: TestField, is_file: Bool, value: Value }
 
 fn Sent.part(self) -> multipart.Part {
   text = match @value {
@@ -173,7 +173,7 @@ test "an upload is refused, or else each of its fields makes a difference to the
   before: FewFields,
   after: FewFields,
 ) {
-  required = [Field.sequences, :masses, :missed_cleavages, :tolerance_ppm].map(field => Sent {
+  required = [TestField.sequences, :masses, :missed_cleavages, :tolerance_ppm].map(field => Sent {
     field,
     is_file: field.is_file,
     value: :usual,
@@ -191,7 +191,7 @@ test "an upload is refused, or else each of its fields makes a difference to the
 }
 
 test "an upload's mistakes are named in one order, however its fields are sent" with scenarios {
-  in_order: List<Field> = [
+  in_order: List<TestField> = [
     :missed_cleavages,
     :tolerance_ppm,
     :ion,
@@ -202,7 +202,7 @@ test "an upload's mistakes are named in one order, however its fields are sent" 
     :sequences,
   ]
 
-  known = Field.all.filter(field => field is not :unknown)
+  known = TestField.all.filter(field => field is not :unknown)
   fields = each(known, known.reversed())
   with_server(() => {
     ann = sign_up("ann")
