@@ -60,7 +60,7 @@ pub fn add_workers(edit router: http.Router<Text>) {
 }
 
 // Call this in the change that saves the digest.
-pub fn join_line(edit state: State, edit tx: Tx, ticket: Ticket, upload: Upload) {
+pub fn join_line(edit state: State, edit tx: Tx, ticket: Ticket, upload: Upload<[u8]>) {
   copies.save(edit state, ticket, :sequences, upload.sequences)
   copies.save(edit state, ticket, :masses, upload.masses)
   researcher = tx.members.get(ticket.researcher) else panic("whoever submits a digest is a member")
@@ -102,16 +102,14 @@ fn wait_until_withdrawn(ticket: Ticket) {
   while tasks.sleep(1s) is :woke and is_waiting(database.state(), ticket) {}
 }
 
-data Inputs { sequences: List<u8>, masses: List<u8>, settings: search.Settings }
-
-fn inputs_for(state: State, ticket: Ticket) -> Inputs? {
+fn upload_for(state: State, ticket: Ticket) -> Upload<List<u8>>? {
   claim match access.digest_for(state, ticket) {
     some(digest) if digest.outcome is none => result?.settings == some(digest.settings)
     else => result is none
   }
 
   digest = try waiting_digest(state, ticket)
-  Inputs {
+  Upload {
     sequences: copies.read(state, ticket, :sequences, 0, digest.sequences.blob.size),
     masses: copies.read(state, ticket, :masses, 0, digest.masses.blob.size),
     settings: digest.settings,
@@ -119,19 +117,19 @@ fn inputs_for(state: State, ticket: Ticket) -> Inputs? {
 }
 
 fn work_on(ticket: Ticket, operator: Operator) {
-  // The search is given this digest's inputs, and what's saved is what it found.
+  // The search is given this digest's upload, and what's saved is what it found.
   claim before search.run(sequences, masses, settings, _) {
-    any inputs_for(_, asked) returned some(inputs) {
+    any upload_for(_, asked) returned some(upload) {
       asked == ticket
-        and sequences == inputs.sequences
-        and settings == inputs.settings
-        and any mass_list.read(file) returned listed { file == inputs.masses and listed == masses }
+        and sequences == upload.sequences
+        and settings == upload.settings
+        and any mass_list.read(file) returned listed { file == upload.masses and listed == masses }
     }
   }
 
   // An earlier release may have accepted the files, so they have to pass this one's check too.
   claim before search.run(sequences, _, _, _) {
-    any Upload.check_files(checked) returned _ { checked.sequences == sequences }
+    any uploads.check_files(checked, _) returned _ { checked == sequences }
   }
 
   claim before save_results(saved_for, _, saved_settings, results) {
@@ -140,10 +138,10 @@ fn work_on(ticket: Ticket, operator: Operator) {
     }
   }
 
-  inputs = store.read_state(database.state(), state => inputs_for(state, ticket)) else return
+  upload = store.read_state(database.state(), state => upload_for(state, ticket)) else return
   max_bytes = deployment.get().max_results_bytes
   computed = tasks.cancel_when(
-    () => cores.compute(() => check_and_search(inputs, max_bytes)),
+    () => cores.compute(() => check_and_search(upload, max_bytes)),
     () => wait_until_withdrawn(ticket),
   ) catch Failure(failure) {
     return save_failure(ticket, operator, failure)
@@ -152,22 +150,19 @@ fn work_on(ticket: Ticket, operator: Operator) {
   if not is_waiting(database.state(), ticket) { return }
   results = computed else fail error.unavailable("the search was interrupted")
 
-  save_results(ticket, operator, inputs.settings, results) catch e {
+  save_results(ticket, operator, upload.settings, results) catch e {
     if e.client_code() != "over_quota" { fail e }
     save_failure(ticket, operator, :over_quota)
   }
 }
 
 // It uses no ports, so the server's own trouble can't be taken for a mistake in the files.
-fn check_and_search(inputs: Inputs, max_bytes: Size) -> search.Results uses nothing {
-  upload = Upload { sequences: inputs.sequences, masses: inputs.masses, settings: inputs.settings }
-  upload.check_files() catch e { fail Failure.unreadable_upload(e.public_message()) }
-  search.run(
-    inputs.sequences,
-    mass_list.read(inputs.masses),
-    inputs.settings,
-    max_bytes,
-  ) catch search.TooManyMatches(_) {
+fn check_and_search(upload: Upload<List<u8>>, max_bytes: Size) -> search.Results uses nothing {
+  masses = uploads.check_files(upload.sequences, upload.masses) catch e {
+    fail Failure.unreadable_upload(e.public_message())
+  }
+
+  search.run(upload.sequences, masses, upload.settings, max_bytes) catch search.TooManyMatches(_) {
     fail Failure.too_many_matches
   }
 }

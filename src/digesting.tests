@@ -276,8 +276,8 @@ test "a job that was saved without its lab can still be run" {
 test "a mistake isn't hidden by too many matches before it" {
   sequences = ">p\n{"LVNELTEFAK".repeat(8)}\n>q\nK\n2"
   settings = search.Settings { missed_cleavages: 0, tolerance: 10 }
-  inputs = Inputs { sequences: copy sequences.bytes, masses: concat(["1162.62"]), settings }
-  expect check_and_search(inputs, 0) fails Failure.unreadable_upload(
+  upload = Upload { sequences: copy sequences.bytes, masses: concat(["1162.62"]), settings }
+  expect check_and_search(upload, 0) fails Failure.unreadable_upload(
     "sequences: line 5: a sequence can only have letters"
   )
 }

@@ -156,7 +156,9 @@ fn delete(caller: SignedIn<Text>, request: Request, name: Str) -> Response {
 fn create(caller: SignedIn<Text>, request: Request, name: Str, body: multipart.Form) -> Response {
   uploads.check_name(name)
   upload = uploads.read(body)
-  request.compute(() => upload.check_files())  // so that a mistake doesn't wait in line
+
+  // The files are checked now, so that a mistake doesn't wait in line.
+  request.compute(() => { _ = uploads.check_files(upload.sequences, upload.masses) })
 
   by = rules.caller(caller)
   contents = [upload.sequences, upload.masses]

@@ -6,11 +6,14 @@ import ./forms { Chemistry, Ion, ShiftLimit }
 import ./mass_list
 import ./matching { Ppm, Tolerance }
 import ./modifications { Modification }
+import ./observed { Attodaltons }
 import ./search { MissedCleavages }
 
 pub const max_bytes = 50_000_000  // for the whole upload
 
-pub data Upload { sequences: [u8], masses: [u8], settings: search.Settings }
+// A request borrows the files from its body, as `[u8]`, so that they aren't copied. A job reads
+// them from the store, and so owns them, as `List<u8>`.
+pub data Upload<Content> { sequences: Content, masses: Content, settings: search.Settings }
 
 // A digest's name goes in an email's subject, and in the names of files.
 pub fn check_name(name: Str) {
@@ -36,7 +39,7 @@ table Field                  | kind: Kind {
 }
 
 // Only the first mistake is reported, so a researcher sees the order of these steps.
-pub fn read(body: multipart.Form) -> Upload {
+pub fn read(body: multipart.Form) -> Upload<[u8]> {
   // A setting that was misspelled or sent as a file would otherwise silently give the wrong search.
   for (name, _) in body.fields.all { _ = field_named(name) }
   sent_as_files = body.files.map(file => field_named(file.header.field_name))
@@ -141,12 +144,17 @@ fn parse_ion(text: Str) -> Ion? { Ion.all.first_where(ion => ion.label == text) 
 
 fn parse_shift_limit(text: Str) -> ShiftLimit? { ShiftLimit.of(try text.to_int()) }
 
-// Reads both files to their ends, and fails with a 400 that gives the field and the line at fault.
-pub fn Upload.check_files(self) {
+// Reads both files to their ends, and returns the masses. Fails with a 400 that gives the field and
+// the line at fault.
+pub fn check_files(sequences: [u8], masses: [u8]) -> List<Attodaltons> {
   claim if succeeds {
-    not fasta.has_pir_header(@sequences) and not fasta.has_split_protein(@sequences)
+    not fasta.has_pir_header(sequences) and not fasta.has_split_protein(sequences)
   }
 
-  _ = mass_list.read(@masses) catch e { fail error.with_field(e, "masses") }
-  fasta.each_protein(@sequences, (_, _) => {}) catch e { fail error.with_field(e, "sequences") }
+  listed = mass_list.read(masses) catch e { fail error.with_field(e, Field.masses.name) }
+  fasta.each_protein(sequences, (_, _) => {}) catch e {
+    fail error.with_field(e, Field.sequences.name)
+  }
+
+  listed
 }
