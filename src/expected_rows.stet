@@ -67,7 +67,7 @@ spec fn match_rows(
   mass = unmodified_mass(sequence)
   expected = mass + forms.added_mass(chemistry, sequence, tally)
   matches.flat_map(observation => {
-    row(protein, peptide, mass, expected, observation)
+    row_start(protein, peptide, mass, expected, observation)
       + row_end(chemistry, sequence, tally, expected)
   })
 }
@@ -76,8 +76,8 @@ spec fn unmodified_mass(sequence: [Residue]) -> Int {
   sequence.sum(residue => residue.mass else 0) + residues.water
 }
 
-// Its cells are in the order of `plain_header`.
-spec fn row(
+// Its cells are in the order of `common_columns`.
+spec fn row_start(
   protein: Protein,
   peptide: Peptide,
   mass: Int,

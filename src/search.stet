@@ -1,5 +1,5 @@
 // Digests every protein in a file, and lists the peptides that match an observation, as CSV.
-part expected_rows
+part expected_rows, rows
 
 import csv
 import ./fasta { Protein }
@@ -29,13 +29,6 @@ pub data Counts {
 
 // `csv` is the header, and then a line for each match.
 pub data Results { csv: Text, counts: Counts }
-
-pub const plain_header = "protein,protein_number,start,end,peptide,missed_cleavages,mass_uda,observation_number,observed_uda,error_uda,error_ppm\r\n"
-
-pub fn Settings.header(self) -> Text {
-  if @chemistry.is_plain() { return plain_header }
-  "{plain_header.trim_suffix("\r\n")},modifications,expected_uda\r\n"
-}
 
 pub data TooManyMatches {}
 
@@ -160,55 +153,7 @@ fn add_form(edit results: Results, protein: Protein, form: Form, query: Query, m
       == earlier + match_rows(protein, form.peptide, form.tally, query, ordered[..at])
 
     results.counts.matches += 1
-    add_row(edit results.csv, protein, form, observation)
-    end_row(edit results.csv, protein, form, query.settings.chemistry)
+    add_row(edit results.csv, protein, form, observation, query.settings.chemistry)
     if results.csv.size > max_bytes { fail TooManyMatches {} }
   }
-}
-
-// Writes the cells that every search has.
-fn add_row(edit rows: Text, protein: Protein, form: Form, observation: Observation) {
-  proved require form.expected > 0
-  claim rows.bytes
-    == (old rows).bytes + row(protein, form.peptide, form.mass, form.expected, observation)
-
-  Form { peptide, mass, expected, .. } = form
-  letters = residues.spell(protein.sequence[peptide.start..peptide.end])
-  shown = observation.mass.rounded()
-
-  // Biologists count positions from 1, and include the last.
-  rows.add("{name_cell(protein.name)},{protein.number},{peptide.start + 1},{peptide.end},")
-  rows.add("{letters},{peptide.missed_cleavages},{mass},")
-  rows.add("{observation.number},{shown},{shown - expected},{ppm_cell(shown, expected)}")
-}
-
-fn end_row(edit rows: Text, protein: Protein, form: Form, chemistry: Chemistry) {
-  claim rows.bytes
-    == (old rows).bytes
-      + row_end(chemistry, residues_of(protein, form.peptide), form.tally, form.expected)
-
-  if not chemistry.is_plain() {
-    carried = chemistry.carried(protein.sequence[form.peptide.start..form.peptide.end], form.tally)
-    rows.add(",{modifications_cell(carried)},{form.expected}")
-  }
-
-  rows.add("\r\n")
-}
-
-fn modifications_cell(carried: [forms.Carried]) -> Text {
-  carried.map(it => "{it.count}x{it.modification.label()}").join(" ")
-}
-
-// This is rounded, but it's only shown, and decides nothing.
-fn ppm_cell(shown: Int, mass: Int) -> Text {
-  ppm = Ppm.from_ratio((shown - mass) * 1_000_000, mass, :half_even)
-    else panic("a match's error is within a microdalton of the tolerance")
-  ppm.text()
-}
-
-// The name is the only cell that may need quotes, or that a spreadsheet could run as a formula.
-fn name_cell(name: Str) -> Text {
-  var writer = csv.Writer.for_people(',')
-  writer.write_cell(name)
-  writer.take_text().trim_suffix("\r\n")
 }

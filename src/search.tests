@@ -1,6 +1,6 @@
 import random
 import ./modifications { Modification, Shift }
-import ./samples { microdaltons }
+import ./samples { microdaltons, plain_header }
 
 const roomy = 1 << 30
 
@@ -20,9 +20,9 @@ test "each match has its position and its error" {
   expect results.counts == Counts { proteins: 2, peptides: 8, ambiguous_peptides: 2, matches: 2 }
 }
 
-// The other tests and the claims take the header from the code.
+// The claims and `rows_of` take the header from the code.
 test "the header names a row's cells in their order" {
-  expect plain_header.replace(",", " ")
+  expect exact.header().replace(",", " ")
     == "protein protein_number start end peptide missed_cleavages mass_uda observation_number observed_uda error_uda error_ppm\r\n"
 }
 
