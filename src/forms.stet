@@ -28,7 +28,8 @@ pub fn Chemistry.is_plain(self) -> Bool {
   @ion is :neutral and @fixed.is_empty() and @variable.is_empty()
 }
 
-// A count for each variable modification, and then zeros. It tells a peptide's forms apart.
+// How many of each variable modification a form carries, and then zeros. It tells a peptide's forms
+// apart.
 pub type Tally = [Int; max_variable]
 
 // Whether the tally counts only the variable modifications, and no more shifts than the limit.
@@ -94,8 +95,10 @@ pub fn Chemistry.tallies(self) -> List<Tally> {
   tallies
 }
 
-// How many residues each variable modification could be on.
-pub fn Chemistry.sites_in(self, peptide: [Residue]) -> Tally {
+// How many residues each variable modification could be on, and then zeros.
+pub type SiteCounts = [Int; max_variable]
+
+pub fn Chemistry.sites_in(self, peptide: [Residue]) -> SiteCounts {
   claim every tally: Tally {
     if is_within_limit(self, tally) { fits(tally, result) == is_form(self, peptide, tally) }
   }
@@ -105,7 +108,7 @@ pub fn Chemistry.sites_in(self, peptide: [Residue]) -> Tally {
   found
 }
 
-pub fn fits(tally: Tally, room: Tally) -> Bool {
+pub fn fits(tally: Tally, room: SiteCounts) -> Bool {
   tally[0] <= room[0] and tally[1] <= room[1] and tally[2] <= room[2] and tally[3] <= room[3]
 }
 

@@ -12,9 +12,6 @@ const lightest: Attodaltons = 1_000_000_000_000
 const heaviest: Attodaltons = 1_000_000_000_000_000_000_000_000
 const max_whole_digits = 7
 
-// A shift is saved as one of these, whose `units` are microdaltons.
-pub type Daltons = Decimal(6)
-
 type Reading = mass(Attodaltons) | malformed | out_of_range
 
 // What each line that isn't blank or a comment reads as.

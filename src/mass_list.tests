@@ -76,7 +76,9 @@ test "any mass of a dalton or more is read exactly as NumPy writes it" (digits: 
   expect read("{decimal.text(digits, 18)}e+0{exponent}") == [Attodaltons(digits * 10.pow(exponent))]
 }
 
-// Earlier releases read a mass with `Daltons.read`.
+// Earlier releases read a mass as one of these.
+type SixDecimals = Decimal(6)
+
 test "a line that earlier releases took is the same mass, and the only new ones have more decimals" {
   for sign in ["", "+", "-", "+-"] {
     for digits in [
@@ -85,7 +87,7 @@ test "a line that earlier releases took is the same mass, and the only new ones 
       for exponent in ["", "e", "e+", "e0", "E3", "e+006", "e-6", "e-07", "e0001", "e1.0", "e1e1"] {
         line = "{sign}{digits}{exponent}"
         now = read_mass(line)
-        if Daltons.read(line) is some(was) and 0 < was <= 1_000_000 {
+        if SixDecimals.read(line) is some(was) and 0 < was <= 1_000_000 {
           expect now == :mass(observed.from_microdaltons(was.units))
         } else if now is :mass(mass) {
           expect i128(mass) % 1_000_000_000_000 != 0

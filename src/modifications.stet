@@ -1,10 +1,12 @@
 // Chemical changes to residues, and how a researcher writes them, as in STY+79.966331.
 import error
-import ./mass_list { Daltons }
 import ./residues { Residue }
 
+// A change in mass, in daltons. Its `units` are microdaltons.
+pub type UncheckedShift = Decimal(6)
+
 // Every residue weighs over 50 daltons and has at most one shift, so a form's mass stays over 0.
-pub type Shift = Daltons where -50 <= it <= 5_000 and it != 0
+pub type Shift = UncheckedShift where -50 <= it <= 5_000 and it != 0
 
 // `targets` are the residues that it can be on, in the order that they were given.
 pub data Modification { targets: List<Residue>, shift: Shift }
@@ -82,7 +84,7 @@ fn target_for(letter: u8) -> Residue? {
   if residue.letter == letter and residue.mass is not none { residue } else { none }
 }
 
-fn parse_shift(text: Str) -> Shift? { Shift.of(try Daltons.read(text)) }
+fn parse_shift(text: Str) -> Shift? { Shift.of(try UncheckedShift.read(text)) }
 
 const quoted_name = "modification"
 

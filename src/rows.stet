@@ -14,7 +14,7 @@ pub fn Settings.header(self) -> Text {
 fn add_row(
   edit rows: Text,
   protein: Protein,
-  form: Form,
+  form: PeptideForm,
   observation: Observation,
   chemistry: Chemistry,
 ) {
@@ -34,12 +34,17 @@ fn add_row(
 }
 
 // Writes the cells that every search has.
-fn add_common_cells(edit rows: Text, protein: Protein, form: Form, observation: Observation) {
+fn add_common_cells(
+  edit rows: Text,
+  protein: Protein,
+  form: PeptideForm,
+  observation: Observation,
+) {
   proved require form.expected > 0
   claim rows.bytes
     == (old rows).bytes + row_start(protein, form.peptide, form.mass, form.expected, observation)
 
-  Form { peptide, mass, expected, .. } = form
+  PeptideForm { peptide, mass, expected, .. } = form
   letters = residues.spell(protein.sequence[peptide.start..peptide.end])
   shown = observation.mass.rounded()
 

@@ -127,14 +127,26 @@ fn add_peptide(
 
     if not forms.fits(tally, sites) { continue }
     expected = base + chemistry.variable_shift(tally)
-    add_form(edit results, protein, Form { peptide, tally, mass, expected }, query, max_bytes)
+    add_form(
+      edit results,
+      protein,
+      PeptideForm { peptide, tally, mass, expected },
+      query,
+      max_bytes,
+    )
   }
 }
 
 // One form of a peptide. `mass` is the peptide's own, and `expected` has the shifts and any proton.
-data Form { peptide: Peptide, tally: Tally, mass: Int, expected: Int }
+data PeptideForm { peptide: Peptide, tally: Tally, mass: Int, expected: Int }
 
-fn add_form(edit results: Results, protein: Protein, form: Form, query: Query, max_bytes: Size) {
+fn add_form(
+  edit results: Results,
+  protein: Protein,
+  form: PeptideForm,
+  query: Query,
+  max_bytes: Size,
+) {
   proved require form.mass == unmodified_mass(residues_of(protein, form.peptide))
   proved require form.expected
     == form.mass
