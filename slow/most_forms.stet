@@ -1,10 +1,7 @@
 // Checks that the slowest upload that we could devise is finished and emailed. It takes minutes, so
 // the gate doesn't run it. README.md says how to.
-import exec
 import random
-import settings
-import web
-import ../test/run { await_log, sign_up, start, submit }
+import ../test/built_server { await_log, download_matches, sign_up, start, stop, submit }
 
 // Most of its residues are cleavage sites, so it has many peptides, and most have many forms.
 fn random_protein(edit rng: random.Rng) -> Text {
@@ -24,9 +21,8 @@ fn random_masses(edit rng: random.Rng, count: Int) -> Text {
 }
 
 fn main() {
-  url = settings.url("URL") else panic("URL isn't set")
   var server = start(), rng = random.new(1)
-  api = sign_up(url)
+  api = sign_up()
 
   sequences = ">p\n{random_protein(edit rng)}\n".repeat(487) + ">last\nAADDK\n"
   masses = "891.740918\n" + random_masses(edit rng, 99_999)
@@ -41,9 +37,9 @@ fn main() {
   _ = await_log("Digest forms: ", limit: 1h)
   Console.print("It was emailed after {Clock.monotonic() - began_at}.")
 
-  matches = api.request("/digests/forms/matches", web.Request { max_body: 60_000_000 })
+  matches = download_matches(api, "forms")
   listed = "1xK+301.100000 1xA+113.300000 1xD-41.900000"
   last_row = "last,488,1,5,AADDK,0,518233642,1,891740918,0,0.000,{listed},891740918"
-  if matches.text().lines().last() != some(last_row) { panic("the last match is wrong") }
-  if exec.stop(server, :term, 10s) is not :exited(0) { panic("the server didn't stop cleanly") }
+  if matches.lines().last() != some(last_row) { panic("the last match is wrong") }
+  stop(server)
 }

@@ -2,10 +2,9 @@
 import exec
 import io
 import json
-import settings
 import tasks
 import web
-import ./run { await_log, sign_up, start, submit, submit_largest }
+import ./built_server { await_log, download_matches, sign_up, start, stop, submit, submit_largest }
 
 const readme: Str = embed "../README.md"
 
@@ -32,8 +31,8 @@ fn check_sent(api: web.Client, name: Str, size: Size) {
     _ = tasks.sleep(100ms)
   }
 
-  matches = api.request("/digests/{name}/matches", web.Request { max_body: 60_000_000 })
-  if matches.text().size != size or matches.text().count("\r\n") != 1 + 816_000 {
+  matches = download_matches(api, name)
+  if matches.size != size or matches.count("\r\n") != 1 + 816_000 {
     panic("the results of {name} are wrong")
   }
 }
@@ -45,9 +44,8 @@ fn restart(edit server: exec.Child, memory: Setting) {
 }
 
 fn main() {
-  url = settings.url("URL") else panic("URL isn't set")
   var server = start(advised)
-  labs = [sign_up(url, "ann@a.example"), sign_up(url, "bo@b.example")]
+  labs = [sign_up("ann@a.example"), sign_up("bo@b.example")]
 
   // It's enough for two at once, even if their uploads are the largest too.
   tasks.each_index(2, at => submit_many_matches(labs[at], "many"))
@@ -62,7 +60,7 @@ fn main() {
   if shown(labs[0], "starved", "status") != "waiting" { panic("the digest didn't wait") }
   restart(edit server, advised)
   check_sent(labs[0], "starved", 57_315_318)
-  if exec.stop(server, :term, 10s) is not :exited(0) { panic("the server didn't stop cleanly") }
+  stop(server)
 
   if not readme.contains("STET_MEMORY={advised}") { panic("README.md doesn't give this limit") }
   if not readme.contains(sign_of_too_little) { panic("README.md doesn't quote the log") }
